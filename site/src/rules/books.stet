@@ -1,0 +1,70 @@
+// The Inquiry's books, which add up the dishes by food and by household.
+import ./dishes { Dish }
+import ./menu { Course, Food }
+import ./places { House }
+
+pub data Account { declared: Int = 0, unrecorded: Int = 0, eaten: Int = 0, carried_home: Int = 0 }
+
+// All that's known to have left the table.
+pub fn Account.found(self) -> Int { @eaten + @carried_home }
+
+// The Inquiry can work this out without knowing what came through the window.
+pub fn Account.surplus(self) -> Int { @found() - @declared }
+
+pub fn food_account(dishes: [Dish], food: Food) -> Account {
+  // Once the table is cleared, the books balance if the unrecorded dishes are counted.
+  claim if every dish in dishes { dish.left == 0 } {
+    result.declared + result.unrecorded == result.eaten + result.carried_home
+  }
+
+  claim result.unrecorded
+    == dishes.sum(dish => if dish.food == food and dish.is_unrecorded() { dish.amount } else { 0 })
+
+  var account = Account {}
+  for dish in dishes {
+    if dish.food == food { account.enter(dish) }
+  }
+
+  account
+}
+
+pub fn course_account(dishes: [Dish], course: Course) -> Account {
+  claim if every dish in dishes { dish.left == 0 } {
+    result.declared + result.unrecorded == result.eaten + result.carried_home
+  }
+
+  var account = Account {}
+  for dish in dishes {
+    if dish.food.course == course { account.enter(dish) }
+  }
+
+  account
+}
+
+fn Account.enter(edit self, dish: Dish) {
+  if dish.is_unrecorded() { @unrecorded += dish.amount } else { @declared += dish.amount }
+  @eaten += dish.eaten()
+  @carried_home += dish.carried_home()
+}
+
+// What one household admits to, which never includes an unrecorded dish.
+pub fn house_account(dishes: [Dish], house: House, course: Course) -> Account {
+  var account = Account {}
+  for dish in dishes {
+    if dish.food.course != course { continue }
+    if dish.declared_by == house { account.declared += dish.amount }
+    account.eaten += dish.stops.sum(stop => if stop.place.house == house { stop.eaten } else { 0 })
+    account.carried_home += dish.parcels.sum(parcel => if parcel.house == house {
+      parcel.amount
+    } else {
+      0
+    })
+  }
+
+  account
+}
+
+// How many dates, helpings and loaves had been eaten by the end of this minute.
+pub fn eaten_by(dishes: [Dish], minute: Int) -> Int {
+  dishes.sum(dish => dish.stops.sum(stop => if stop.minute <= minute { stop.eaten } else { 0 }))
+}
