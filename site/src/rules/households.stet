@@ -1,0 +1,81 @@
+// Who lives where tonight, how hungry they are, and what they bring.
+import random { Rng }
+import ./families { Family }
+import ./menu { Course }
+import ./places { House, house_count }
+
+pub const neighbour_count = 300
+
+pub data Amounts { dates: Size, cooked: Size, bread: Size }
+
+pub fn Amounts.of_course(self, course: Course) -> edit Size {
+  match course {
+    :dates => @dates
+    :cooked => @cooked
+    :bread => @bread
+  }
+}
+
+pub data Household {
+  key house: House,
+  family: Family,
+  people: Size,
+  // What it takes to make every one of them full.
+  appetite: Amounts,
+  brings: Amounts,
+}
+
+// Returns the households in the order of their doors.
+pub fn move_in(edit rng: Rng) -> List<Household> {
+  var families = Family.all.map(family => family)
+  rng.shuffle(edit families)
+  sizes = household_sizes(edit rng)
+
+  var households = List<Household>()
+  for house in 0..house_count {
+    people = sizes[house]
+    households.push(Household {
+      house,
+      family: families[house],
+      people,
+      appetite: appetite_of(people, edit rng),
+      brings: contribution_of(people, edit rng),
+    })
+  }
+
+  households
+}
+
+// Each household that's larger than average is paired with one that's as much smaller.
+fn household_sizes(edit rng: Rng) -> List<Size> {
+  average = neighbour_count / house_count
+  var sizes = List<Size>()
+  for _ in 0..house_count / 2 {
+    cousins = rng.between(0, 4)
+    sizes.push(average + cousins)
+    sizes.push(average - cousins)
+  }
+
+  rng.shuffle(edit sizes)
+  sizes
+}
+
+// By custom, dates are eaten in odd numbers.
+fn appetite_of(people: Size, edit rng: Rng) -> Amounts {
+  var appetite = Amounts { dates: 0, cooked: 0, bread: people.ceil_div(2) }
+  for _ in 0..people {
+    appetite.dates += if rng.chance(0.4) { 3 } else { 1 }
+    appetite.cooked += rng.between(1, 3)
+  }
+
+  appetite
+}
+
+// There are always enough dates for a household to break its own fast.
+fn contribution_of(people: Size, edit rng: Rng) -> Amounts {
+  Amounts {
+    dates: people + rng.between(10, 45),
+    cooked: people + rng.between(12, 28),
+    bread: rng.between(7, 14),
+  }
+}
