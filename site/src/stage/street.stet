@@ -1,0 +1,44 @@
+// The street itself: its road, its trees and its twelve houses.
+import ../art/daylight
+import ../art/houses
+import ../art/landscape
+import ../art/paper
+import ../art/street_plan { house_left }
+import ../rules/households { Household }
+import ../rules/places { House }
+import ../state/case_file
+import ../state/viewpoint
+import ./backdrop { Scenery }
+import ./cutout { Cutout }
+
+const tree_x = -150.0
+
+pub view Street() {
+  for household in case_file.tonight.households {
+    <g class="house" transform="translate({house_left(household.house)} 0)">
+      <HouseFront household={household}/>
+    </g>
+  }
+  <Scenery sheet={:pavement} outline={landscape.pavement()}/>
+  <Scenery sheet={:road} outline={landscape.road()}/>
+  <path d={landscape.cobbles()} fill={paper.cream} opacity="0.08"/>
+  <Cutout art={landscape.quince_tree(tree_x)}/>
+  <text class="street-sign" x={tree_x} y="-103">"QUINCE ST"</text>
+}
+
+view HouseFront(household: Household) {
+  <Cutout art={houses.facade(household.house)}/>
+  <Dusk house={household.house}/>
+  <text class="door-number" x="96" y="-131">{household.house + 1}</text>
+  <path class="panes" d={houses.panes()}/>
+  <path d={houses.glazing_bars()} fill={paper.brown}/>
+  <g class="shutter left"><Cutout art={houses.shutter(household.house, -1.0)}/></g>
+  <g class="shutter right"><Cutout art={houses.shutter(household.house, 1.0)}/></g>
+  <Cutout art={houses.window_box(household.family.garnish)}/>
+}
+
+view Dusk(house: House) {
+  live outline = houses.silhouette(house)
+
+  <path d={@outline} fill="#231c58" fill-opacity={0.5 * daylight.shade(viewpoint.minute)}/>
+}

@@ -1,0 +1,65 @@
+// Fitting the paper street into the reader's window.
+import ../art/shapes { Point, mix }
+import ../art/street_plan { street_length }
+
+// The stage's size in pixels. Captions cover it as far as `left`.
+pub data Frame { width: F64, height: F64, left: F64 }
+
+pub fn Frame.clear_width(self) -> F64 { @width - @left }
+pub fn Frame.middle(self) -> F64 { @left + @clear_width() / 2.0 }
+
+// `x` is the part of the street that's in the middle of the clear area, and `floor` is the y at
+// the foot of the stage. `pixel` is how much of the street one pixel covers.
+pub data Camera { x: F64, floor: F64, pixel: F64 }
+
+fn fit(frame: Frame, width: F64, height: F64) -> F64 {
+  max(width / frame.clear_width(), height / frame.height)
+}
+
+// Shows a few houses, with the sky above them.
+pub fn stroll(frame: Frame, x: F64) -> Camera {
+  Camera { x, floor: 270.0, pixel: fit(frame, 560.0, 1120.0) }
+}
+
+// Shows one house and its stretch of the table.
+pub fn close_up(frame: Frame, x: F64) -> Camera {
+  Camera { x, floor: 255.0, pixel: fit(frame, 560.0, 780.0) }
+}
+
+pub fn at_window(frame: Frame, x: F64) -> Camera {
+  Camera { x, floor: 150.0, pixel: fit(frame, 400.0, 520.0) }
+}
+
+// Shows the whole street along the foot of the stage, which leaves the sky for a chart.
+pub fn overview(frame: Frame) -> Camera {
+  pixel = fit(frame, street_length * 1.1, 3600.0)
+  Camera { x: street_length * 0.485, floor: 230.0 + 44.0 * pixel, pixel }
+}
+
+pub fn Camera.toward(self, other: Camera, part: F64) -> Camera {
+  Camera {
+    x: mix(@x, other.x, part),
+    floor: mix(@floor, other.floor, part),
+    pixel: mix(@pixel, other.pixel, part),
+  }
+}
+
+// Where a point of the street appears on the stage.
+pub fn Camera.project(self, frame: Frame, point: Point) -> Point {
+  Point {
+    x: frame.middle() + (point.x - @x) / @pixel,
+    y: frame.height + (point.y - @floor) / @pixel,
+  }
+}
+
+// A sheet that's further back slides by more slowly. The street's own pace is 1.
+pub fn Camera.at_pace(self, pace: F64) -> Camera {
+  Camera { ..self, x: mix(street_length / 2.0, @x, pace) }
+}
+
+test "the overview keeps the whole street clear of the captions" (width: u8, height: u8) {
+  frame = Frame { width: 700.0 + 10.0 * F64(width), height: 200.0 + 5.0 * F64(height), left: 400.0 }
+  camera = overview(frame)
+  expect camera.project(frame, Point { x: 0.0, y: 0.0 }).x > frame.left
+  expect camera.project(frame, Point { x: street_length, y: 0.0 }).x < frame.width
+}
