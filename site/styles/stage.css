@@ -54,3 +54,22 @@
   fill: #47466f;
   transition: fill 0.8s;
 }
+
+.lantern-glass {
+  fill: #c58a7a;
+  transition: fill 0.8s;
+}
+
+.lit :is(.panes, .lantern-glass) {
+  fill: #ffd873;
+}
+
+.glow {
+  fill: #ffd873;
+  fill-opacity: 0;
+  transition: fill-opacity 0.8s;
+}
+
+.lit .glow {
+  fill-opacity: 0.18;
+}

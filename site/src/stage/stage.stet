@@ -1,13 +1,15 @@
 // The picture that stays put while the report scrolls.
+import ../state/viewpoint
 import ./backdrop { Backdrop }
+import ./gathering { Gathering }
 import ./layer { Layer }
 import ./street { Street }
 
 pub view Stage() {
-  <div id="stage">
+  <div id="stage" class.lit={viewpoint.has_sun_set}>
     <svg role="img" aria-label="Quince Street, in cut paper">
       <Backdrop/>
-      <Layer><Street/></Layer>
+      <Layer><Street/><Gathering/></Layer>
     </svg>
   </div>
 }
