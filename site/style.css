@@ -1,5 +1,6 @@
 @import "stet/look";
 @import "./styles/stage.css";
+@import "./styles/report.css";
 
 @palette { color: #a8352a; gray: warm }
 
@@ -15,6 +16,9 @@
   --font-sans: var(--serif);
   --font-heading: var(--serif);
   --radius: 3px;
+  --column: clamp(20rem, 33vw, 32rem);
+  --stage-height: 56svh;
+  --lift: -2px 3px 0 rgb(30 14 40 / 0.16), -5px 10px 22px rgb(20 10 30 / 0.3);
 }
 
 body {

@@ -1,11 +1,49 @@
-import test_tabs { css, open_tab }
+import test_tabs { css, open_tab, role }
+import ./reader { open_case, read_to }
+import ./rules/evening { Evening }
+import ./rules/menu { Course }
 
-test "the street has twelve numbered doors" with test_tabs {
-  tab = open_tab("/")
+with test_tabs
+
+test "the street has twelve doors, and all three hundred neighbours are drawn" {
+  tab = open_case(each(1, 9999))
   expect tab.texts(css(".door-number")) == List.filled_by(12, i => "{i + 1}")
+  expect tab.count(css(".neighbour")) == 300
 }
 
-test "all three hundred neighbours are drawn" with test_tabs {
-  tab = open_tab("/?seed={each(1, 2, 9999)}")
-  expect tab.count(css(".neighbour")) == 300
+test "scrolling walks along the street as the sun sinks, and nobody eats until it has set" {
+  tab = open_case(7, is_still: false)
+  expect tab.texts(css("#clock")) == ["17:30 · sunset in 72 min · 0 eaten"]
+  (sun, sign) = (tab.bounding_box(css("#sun")), tab.bounding_box(css(".street-sign")))
+
+  read_to(tab, :waiting)
+  expect tab.texts(css("#clock")) == ["18:36 · sunset in 6 min · 0 eaten"]
+  expect tab.bounding_box(css("#sun")).y > sun.y + 100.0
+  expect tab.bounding_box(css(".street-sign")).x < sign.x - 2000.0
+  expect tab.count(css("#stage.lit")) == 0
+
+  read_to(tab, :sunset)
+  expect tab.texts(css("#clock")) == ["18:42 · 300 eaten"]
+  expect tab.count(css("#stage.lit")) == 1
+
+  read_to(tab, :terms)
+  expect tab.texts(css("#clock")) == ["17:50 · sunset in 52 min · 0 eaten"]
+}
+
+test "the discrepancy sets what was brought against what was packed" {
+  evening = Evening(7)
+  expected: List<Text> = Course.all.map(course => {
+    came = evening.households.sum(household => household.brings.of_course(course))
+    parcels =
+      evening.dishes.filter(dish => dish.food.course == course).flat_map(dish => dish.parcels)
+    "{came} {course.many} came. {parcels.sum(parcel => parcel.amount)} went home."
+  })
+
+  expect open_case(7).texts(css("#scene-discrepancy li")) == expected
+}
+
+test "an address with no such case says so, and opens the usual one" {
+  tab = open_tab("/?seed={each("0", "10000", "soup")}")
+  expect tab.has_text(role(:alert), "There is no such case.")
+  expect tab.has_text(css("#scene-title .kicker"), "1448")
 }

@@ -73,3 +73,43 @@
 .lit .glow {
   fill-opacity: 0.18;
 }
+
+#tags {
+  position: fixed;
+  z-index: 3;
+  inset: 0.75rem 0.75rem auto auto;
+  display: flex;
+  gap: 0.5rem;
+}
+
+#tags > * {
+  min-height: 0;
+  height: auto;
+  margin: 0;
+  padding: 0.45rem 0.7rem;
+  border: 0;
+  border-radius: 2px;
+  background: var(--paper);
+  color: var(--ink);
+  font: 0.8rem/1.2 var(--typewriter);
+  white-space: nowrap;
+  box-shadow: -1px 2px 3px rgb(30 14 40 / 0.3);
+}
+
+@media (orientation: portrait) {
+  #stage {
+    z-index: 2;
+    height: var(--stage-height);
+    box-shadow: 0 4px 12px rgb(10 5 20 / 0.5);
+  }
+
+  #tags {
+    inset: 0.4rem 0.4rem auto;
+    justify-content: space-between;
+  }
+
+  #tags > * {
+    padding: 0.4rem 0.5rem;
+    font-size: 0.68rem;
+  }
+}

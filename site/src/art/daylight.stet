@@ -8,11 +8,11 @@ pub data Color { red: F64, green: F64, blue: F64 }
 // Each sheet of the backdrop has a colour for the afternoon, for sunset and for night.
 pub table Sheet | afternoon: Int | sunset: Int | night: Int {
   zenith        | 0x7fbcc9       | 0x59508f    | 0x12143a
-  skyline       | 0xfbe9b7       | 0xffa95e    | 0x2f2f6b
+  skyline       | 0xfbe9b7       | 0xffa95e    | 0x45397f
   clouds        | 0xfffaf0       | 0xf7a8a0    | 0x2b2b66
-  far_hills     | 0xd9c39c       | 0xb2617a    | 0x3a3574
-  near_hills    | 0xbfae8d       | 0x8a4c75    | 0x312d68
-  town          | 0xa08f8c       | 0x653d6c    | 0x27245a
+  far_hills     | 0xd9c39c       | 0xb2617a    | 0x332c6c
+  near_hills    | 0xbfae8d       | 0x8a4c75    | 0x2b2762
+  town          | 0xa08f8c       | 0x653d6c    | 0x232056
   orchard       | 0x628c6e       | 0x3f3d5c    | 0x1c1f4a
   pavement      | 0xb99a82       | 0x7d5868    | 0x2a2450
   road          | 0x8f7570       | 0x58405c    | 0x1b1840

@@ -23,7 +23,10 @@ const window_height = 142.0
 fn front_of(house: House) -> Front { Front.all[house % Front.all.size] }
 
 // The whole outline, over which night is laid like a sheet of tissue.
-pub fn silhouette(house: House) -> Text { wall(front_of(house)) + roof(front_of(house)) }
+pub fn silhouette(house: House) -> Text {
+  front = front_of(house)
+  wall(front) + roof(front) + eaves(-front.height)
+}
 
 pub fn facade(house: House) -> Collage {
   front = front_of(house)

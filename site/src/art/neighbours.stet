@@ -57,7 +57,7 @@ pub fn seat(household: Household) -> List<Neighbour> {
 fn dress(row: Row, x: F64, edit rng: random.Rng) -> Neighbour {
   age = rng.float()
   (at, scale) = match row {
-    :standing => (Point { x: x + 20.0 + 8.0 * rng.float(), y: -48.0 - 20.0 * age }, 0.92)
+    :standing => (Point { x: x - 8.0 + 16.0 * rng.float(), y: -48.0 - 20.0 * age }, 0.92)
     :far => (Point { x, y: 6.0 - 12.0 * age }, 1.0)
     :near => (Point { x: x + 8.0 * rng.float(), y: 172.0 - 28.0 * age }, 0.8 + 0.34 * age)
   }

@@ -40,5 +40,5 @@ view HouseFront(household: Household) {
 view Dusk(house: House) {
   live outline = houses.silhouette(house)
 
-  <path d={@outline} fill="#231c58" fill-opacity={0.5 * daylight.shade(viewpoint.minute)}/>
+  <path d={@outline} fill="#3d1258" fill-opacity={0.42 * daylight.shade(viewpoint.minute)}/>
 }

@@ -1,8 +1,11 @@
 // Where and when the stage is seen from.
 import ../rules/clock
-import ../story/camera { Frame }
+import ../story/script
+import ./reading
 
-pub var frame = Frame { width: 1280.0, height: 800.0, left: 400.0 }
-pub var minute = F64(clock.table_laid)
-pub live seen_from = camera.stroll(@frame, 300.0)
-pub live has_sun_set = @minute >= F64(clock.sunset)
+pub live frame = reading.frame
+pub live seen_from = script.camera_at(reading.position, @frame)
+pub live minute = script.minute_at(reading.position)
+
+pub live whole_minute = @minute.floor().to_int_clamped(clock.table_laid, clock.home_time)
+pub live has_sun_set = @whole_minute >= clock.sunset

@@ -1,0 +1,19 @@
+// What the page tests share.
+import test_tabs { BrowserTab, css, open_blank_tab, wait }
+import ./story/script { Scene }
+
+// Most tests ask for less motion, so that they needn't wait for things to settle.
+pub fn open_case(seed: Int, is_still: Bool = true) -> BrowserTab {
+  tab = open_blank_tab()
+  tab.resize(1280, 800)
+  tab.set_reduced_motion(is_still)
+  tab.visit("/?seed={seed}")
+  tab
+}
+
+// Scrolls until the middle of a scene is at this height in the window.
+pub fn read_to(tab: BrowserTab, scene: Scene, eye_level: F64 = 400.0) {
+  box = tab.bounding_box(css("#scene-{scene.name}"))
+  tab.scroll_by(css("#clock"), 0.0, box.y + box.height / 2.0 - eye_level)
+  wait(100ms)
+}

@@ -1,0 +1,14 @@
+// Phrases that several captions use.
+import ../rules/households { Household }
+import ../rules/places { door }
+
+// Joins items as in "a, b and c".
+pub fn listed(items: [Text]) -> Text {
+  last = items.last() else return ""
+  if items.size == 1 { last } else { "{items[..items.size - 1].join(", ")} and {last}" }
+}
+
+pub fn cook_of(household: Household) -> Text { "{household.family.cook}, {door(household.house)}" }
+
+expect listed(["tea"]) == "tea"
+expect listed(["tea", "dates", "bread"]) == "tea, dates and bread"

@@ -1,0 +1,57 @@
+// The scenes in order, and how the camera and the clock move between them. A position counts
+// scenes, so 2.0 is the middle of the third one and 2.5 is where it gives way to the fourth.
+import ../art/shapes { ease, mix }
+import ../art/street_plan { house_middle, street_length }
+import ../rules/clock
+import ./camera { Camera, Frame }
+
+// A scene that's `on_foot` is part of one unbroken walk. The camera comes to rest on the others.
+pub table Scene | minute: Int       | on_foot: Bool {
+  title         | clock.table_laid  | true
+  terms         | clock.sunset - 52 | true
+  declarations  | clock.sunset - 28 | true
+  waiting       | clock.sunset - 6  | true
+  sunset        | clock.sunset      | true
+  supper        | clock.supper + 40 | true
+  discrepancy   | clock.home_time   | false
+}
+
+pub fn scene_at(position: F64) -> Scene {
+  Scene.all[position.round().to_int_clamped(0, Scene.all.size - 1)]
+}
+
+// Returns the scenes on either side of a position, and how far it is from one to the other.
+fn between(position: F64) -> (Scene, Scene, F64) {
+  (scene_at(position.floor()), scene_at(position.floor() + 1.0), position - position.floor())
+}
+
+// The clock stands still round the middle of a scene, so that it agrees with the caption.
+pub fn minute_at(position: F64) -> F64 {
+  (from, to, part) = between(position)
+  mix(F64(from.minute), F64(to.minute), ((part - 0.15) / 0.65).clamp(0.0, 1.0))
+}
+
+pub fn camera_at(position: F64, frame: Frame) -> Camera {
+  (from, to, part) = between(position)
+  travelled = if from.on_foot { part } else { ease(part, 0.28, 0.72) }
+  shot(from, frame).toward(shot(to, frame), travelled)
+}
+
+fn shot(scene: Scene, frame: Frame) -> Camera {
+  match scene {
+    :title => camera.stroll(frame, 250.0)
+    :terms => camera.stroll(frame, house_middle(2))
+    :declarations => camera.close_up(frame, house_middle(5))
+    :waiting => camera.stroll(frame, house_middle(8))
+    :sunset => camera.stroll(frame, street_length - 150.0)
+    :supper => camera.close_up(frame, house_middle(9))
+    :discrepancy => camera.stroll(frame, house_middle(7))
+  }
+}
+
+expect [scene_at(-3.0), scene_at(0.49), scene_at(0.51)] == [Scene.title, :title, :terms]
+
+test "the sun doesn't set before the report says so" (step: u8) {
+  position = F64(step) / 255.0 * (F64(Int(Scene.sunset)) - 0.5)
+  expect minute_at(position) < F64(clock.sunset)
+}
