@@ -47,3 +47,10 @@ test "an address with no such case says so, and opens the usual one" {
   expect tab.has_text(role(:alert), "There is no such case.")
   expect tab.has_text(css("#scene-title .kicker"), "1448")
 }
+
+test "the table starts with the 36 declared dishes, and ends with 15 more" {
+  tab = open_case(7)
+  expect tab.count(css("#tableware .dish")) == 36
+  read_to(tab, :discrepancy)
+  expect tab.count(css("#tableware .dish")) == 51
+}

@@ -4,11 +4,12 @@
   position: fixed;
   inset: 0;
   user-select: none;
-  will-change: transform;
 }
 
+/* Each sheet is painted by itself, so a dish can move without the street being painted again. */
 #stage > svg {
-  display: block;
+  position: absolute;
+  will-change: transform;
   width: 100%;
   height: 100%;
 }
@@ -111,5 +112,23 @@
   #tags > * {
     padding: 0.4rem 0.5rem;
     font-size: 0.68rem;
+  }
+}
+
+.arm {
+  fill: none;
+  stroke-width: 11;
+  stroke-linecap: round;
+}
+
+@media (prefers-reduced-motion: no-preference) {
+  .tubs {
+    animation: pile-up 0.6s ease-out;
+  }
+}
+
+@keyframes pile-up {
+  from {
+    scale: 1 0;
   }
 }

@@ -22,6 +22,8 @@ pub fn trestle(house: House) -> Collage {
   )
   art.paste(paper.cream, row_of(16, 0.0, house_width, x => leaf(x, 146.0, 20.0, 0.0)))
   art.raise(paper.cream, rectangle(-0.5, 52.0, house_width + 1.0, 60.0))
+  art.paste("#efdfbf", row_of(8, 0.0, house_width, x => shapes.oval(x, 92.0, 24.0, 9.0)))
+  art.raise("#b5dbe0", row_of(8, 22.0, house_width + 22.0, x => snip(x - 5.0, 46.0, 10.0, 18.0)))
   art
 }
 

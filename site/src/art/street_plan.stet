@@ -18,3 +18,12 @@ pub fn spot(place: Place) -> Point {
   along = (F64(place.seat) + 0.5) * house_width / F64(places_per_house)
   Point { x: house_left(place.house) + along, y: tabletop }
 }
+
+// The places on either side of an x, whose people can reach a dish there.
+pub fn places_beside(x: F64) -> List<Place> {
+  last = house_count * places_per_house - 1
+  left = (x / house_width * F64(places_per_house) - 0.5).floor().to_int_clamped(0, last - 1)
+  [left, left + 1].map(n => Place { house: n / places_per_house, seat: n % places_per_house })
+}
+
+expect places_beside(480.0) == [Place { house: 0, seat: 7 }, Place { house: 1, seat: 0 }]

@@ -4,6 +4,7 @@ import ./backdrop { Backdrop }
 import ./gathering { Gathering }
 import ./layer { Layer }
 import ./street { Street }
+import ./tableware { Tableware }
 
 pub view Stage() {
   <div id="stage" class.lit={viewpoint.has_sun_set}>
@@ -11,5 +12,6 @@ pub view Stage() {
       <Backdrop/>
       <Layer><Street/><Gathering/></Layer>
     </svg>
+    <svg id="tableware" aria-hidden="true"><Layer><Tableware/></Layer></svg>
   </div>
 }

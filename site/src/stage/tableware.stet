@@ -1,0 +1,77 @@
+// The dishes on the table and in people's hands, at the minute that the stage is showing.
+import ../art/food
+import ../art/neighbours
+import ../art/ribbons
+import ../art/shapes { Point, ease, xy }
+import ../art/street_plan { house_left, spot, tabletop }
+import ../rules/clock
+import ../rules/dishes { Dish }
+import ../rules/menu { Course }
+import ../rules/places { House, Place, house_count }
+import ../state/case_file
+import ../state/viewpoint
+import ../story/passing
+import ./cutout { Cutout }
+
+const items_per_tub = 7
+
+live is_packing = viewpoint.whole_minute >= clock.home_time - 8
+live ribbon_opacity = 1.0 - ease(viewpoint.minute, F64(clock.last_call), F64(clock.home_time - 8))
+
+pub view Tableware() {
+  if @is_packing {
+    for house in 0..house_count { <Tubs house={house}/> }
+  } else {
+    <g fill-opacity={@ribbon_opacity}>
+      for index, dish in case_file.tonight.dishes if dish.food.course == :cooked key index {
+        <Trail dish={dish} length={1.6}/>
+      }
+    </g>
+  }
+  for index, dish in case_file.tonight.dishes key index { <DishOnTable dish={dish} index={index}/> }
+}
+
+view Trail(dish: Dish, length: F64) {
+  live progress = passing.progress_at(dish, viewpoint.minute) else 0.0
+  live outline = ribbons.along(passing.trail(dish, @progress, length), 13.0)
+
+  <path class="trail" d={@outline} fill={ribbons.color(dish)}/>
+}
+
+view DishOnTable(dish: Dish, index: Size) {
+  live at =
+    passing.progress_at(dish, viewpoint.minute).map(progress => passing.position(dish, progress))
+  live art = food.dish(dish.recipe, dish.food)
+
+  if @at is some(at) {
+    if at.y < tabletop - 10.0 {
+      for i, place in street_plan.places_beside(at.x) key i { <Arm place={place} dish_at={at}/> }
+    }
+    <g class="dish" data-dish={index} transform="translate({at.x} {at.y}) scale(1.12)">
+      <Cutout art={@art}/>
+    </g>
+  }
+}
+
+view Arm(place: Place, dish_at: Point) {
+  live owner = neighbours.seat(case_file.tonight.households[place.house])[place.seat]
+
+  side = if dish_at.x > spot(place).x { 1.0 } else { -1.0 }
+  shoulder = spot(place).x + 14.0 * side
+  hand = dish_at.x - 14.0 * side
+
+  <path
+    class="arm"
+    d="M{xy(shoulder, 28.0)}Q{xy(hand, 28.0)} {xy(hand, dish_at.y)}"
+    stroke={@owner.coat}
+  />
+  <circle cx={hand} cy={dish_at.y} r="7" fill={@owner.skin}/>
+}
+
+view Tubs(house: House) {
+  live items = Course.all.sum(course => case_file.tonight.house_account(house, course).carried_home)
+
+  <g transform="translate({house_left(house)} 240)">
+    <g class="tubs"><Cutout art={food.tub_tower(@items.ceil_div(items_per_tub))}/></g>
+  </g>
+}
