@@ -1,10 +1,17 @@
+import ./report/journey_card { JourneyCard }
 import ./report/report { Report }
 import ./stage/clock_tag { ClockTag }
 import ./stage/stage { Stage }
+import ./state/journey
 
 view Page() {
-  <main class="light">
+  <main
+    class="light"
+    class.following={journey.followed is not none}
+    on.keydown.escape={journey.leave()}
+  >
     <div id="tags"><ClockTag/></div>
+    if journey.dish is some(dish) { <JourneyCard dish={dish} key={journey.followed}/> }
     <Report/>
     <Stage/>
   </main>

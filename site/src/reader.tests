@@ -1,5 +1,5 @@
 // What the page tests share.
-import test_tabs { BrowserTab, css, open_blank_tab, wait }
+import test_tabs { BoundingBox, BrowserTab, css, open_blank_tab, wait }
 import ./story/script { Scene }
 
 // Most tests ask for less motion, so that they needn't wait for things to settle.
@@ -16,4 +16,24 @@ pub fn read_to(tab: BrowserTab, scene: Scene, eye_level: F64 = 400.0) {
   box = tab.bounding_box(css("#scene-{scene.name}"))
   tab.scroll_by(css("#clock"), 0.0, box.y + box.height / 2.0 - eye_level)
   wait(100ms)
+}
+
+// Every whole number in the elements that match, in order.
+pub fn numbers(tab: BrowserTab, selector: Str) -> List<Int> {
+  var found = List<Int>(), digits = ""
+  for letter in (tab.texts(css(selector)).join(" ").replace(",", "") + " ").chars {
+    if letter.is_digit() {
+      digits.push_char(letter)
+    } else if digits.to_int() is some(number) {
+      found.push(number)
+      digits.clear()
+    }
+  }
+
+  found
+}
+
+// Which house something is in line with on the screen, counting from 0.
+pub fn house_behind(tab: BrowserTab, box: BoundingBox) -> Int {
+  tab.bounding_boxes(css(".house")).count(house => house.x + house.width < box.x + box.width / 2.0)
 }

@@ -46,6 +46,7 @@ pub view Declarations() {
     <b>"one garnish"</b> " from its window box, and bakes " <b>"one shape of bread"</b>
     ". None would be seen with another."
   </p>
+  <p class="aside"><Icon name={icons.pointer}/>" Tap any dish to follow its journey"</p>
 }
 
 pub view Waiting() {

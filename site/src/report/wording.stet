@@ -1,4 +1,6 @@
 // Phrases that several captions use.
+import ../rules/dishes { Dish }
+import ../rules/evening { Evening }
 import ../rules/households { Household }
 import ../rules/places { door }
 
@@ -12,3 +14,8 @@ pub fn cook_of(household: Household) -> Text { "{household.family.cook}, {door(h
 
 expect listed(["tea"]) == "tea"
 expect listed(["tea", "dates", "bread"]) == "tea, dates and bread"
+
+pub fn dish_title(evening: Evening, dish: Dish) -> Text {
+  house = dish.declared_by else return "An unrecorded {dish.recipe.label}"
+  "{evening.households[house].family.cook}’s {dish.recipe.label}"
+}

@@ -9,6 +9,7 @@ import ../rules/dishes { Dish }
 import ../rules/menu { Course }
 import ../rules/places { House, Place, house_count }
 import ../state/case_file
+import ../state/journey
 import ../state/viewpoint
 import ../story/passing
 import ./cutout { Cutout }
@@ -19,7 +20,9 @@ live is_packing = viewpoint.whole_minute >= clock.home_time - 8
 live ribbon_opacity = 1.0 - ease(viewpoint.minute, F64(clock.last_call), F64(clock.home_time - 8))
 
 pub view Tableware() {
-  if @is_packing {
+  if journey.dish is some(followed) {
+    <Trail dish={followed} length={F64(followed.stops.size)}/>
+  } else if @is_packing {
     for house in 0..house_count { <Tubs house={house}/> }
   } else {
     <g fill-opacity={@ribbon_opacity}>
@@ -47,7 +50,14 @@ view DishOnTable(dish: Dish, index: Size) {
     if at.y < tabletop - 10.0 {
       for i, place in street_plan.places_beside(at.x) key i { <Arm place={place} dish_at={at}/> }
     }
-    <g class="dish" data-dish={index} transform="translate({at.x} {at.y}) scale(1.12)">
+    <g
+      class="dish"
+      class.followed={journey.followed == index}
+      on.click={journey.follow(index)}
+      data-dish={index}
+      transform="translate({at.x} {at.y}) scale(1.12)"
+    >
+      <circle class="halo" cy="-20" r="32"/>
       <Cutout art={@art}/>
     </g>
   }

@@ -5,7 +5,7 @@ import ../story/script { Scene }
 
 pub var frame = Frame { width: 1280.0, height: 800.0, left: 440.0 }
 pub var prefers_stillness = false
-var scrolled_to = 0.0
+pub var scrolled_to = 0.0
 
 // Someone who has asked for less motion gets a still picture for each scene.
 pub live position = if @prefers_stillness { @scrolled_to.round() } else { @scrolled_to }

@@ -1,11 +1,50 @@
-// Where and when the stage is seen from.
+// Where and when the stage is seen from. That follows the report, unless a dish is being followed.
+import ../art/shapes { ease }
 import ../rules/clock
+import ../story/camera { Camera }
+import ../story/passing
 import ../story/script
+import ./journey
 import ./reading
 
+const glide_milliseconds = 800.0
+
+var gliding_from: Camera? = none
+var glided = 0.0
+
 pub live frame = reading.frame
-pub live seen_from = script.camera_at(reading.position, @frame)
-pub live minute = script.minute_at(reading.position)
+
+pub live minute = if journey.followed is none {
+  script.minute_at(reading.position)
+} else {
+  journey.minute
+}
 
 pub live whole_minute = @minute.floor().to_int_clamped(clock.table_laid, clock.home_time)
 pub live has_sun_set = @whole_minute >= clock.sunset
+
+live aim: Camera = if journey.dish is some(dish)
+    and passing.progress_at(dish, @minute) is some(progress) {
+  camera.close_up(@frame, passing.position(dish, progress).x)
+} else {
+  script.camera_at(reading.position, @frame)
+}
+
+pub live seen_from: Camera = @gliding_from.map(from => from.toward(@aim, @glided)) else @aim
+
+// Call this just before a change that would make the camera jump, and it moves smoothly instead.
+pub action glide() {
+  restart if running
+
+  if not reading.prefers_stillness {
+    @gliding_from = @seen_from
+    @glided = 0.0
+    began = await Window.next_frame()
+    while @glided < 1.0 {
+      now = await Window.next_frame()
+      @glided = ease(now - began, 0.0, glide_milliseconds)
+    }
+  }
+
+  @gliding_from = none
+}

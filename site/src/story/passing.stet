@@ -42,3 +42,15 @@ fn on_arc(dish: Dish, progress: F64, billow: F64) -> Point {
   rise = if from == to { 0.0 } else { max((part * half_turn).sin(), 0.0) }
   Point { x: mix(from.x, to.x, part), y: tabletop - 124.0 * rise.sqrt() - 120.0 * billow * rise }
 }
+
+// Moves a replay's clock on by some real seconds. It hurries while the dish is standing still, but
+// never past the moment when it's picked up or put down.
+pub fn replay(dish: Dish, minute: F64, seconds: F64) -> F64 {
+  next = dish.stops.find_where(stop => F64(stop.minute) > minute) else return minute
+  picked_up = F64(departure(dish, next))
+  if minute >= picked_up {
+    return min(minute + 1.5 * seconds, F64(dish.stops[next].minute))
+  }
+
+  min(minute + seconds * if picked_up - minute > 12.0 { 40.0 } else { 12.0 }, picked_up)
+}

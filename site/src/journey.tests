@@ -1,0 +1,73 @@
+import test_tabs { BrowserTab, becomes_true, css, wait }
+import ./reader { open_case, read_to }
+import ./rules/clock { time_text }
+import ./rules/evening { Evening }
+
+with test_tabs
+
+// The first three dishes are No. 1's, which are in the opening picture.
+fn on_table(index: Int) -> Text { css("#tableware [data-dish='{index}']") }
+
+fn time_shown(tab: BrowserTab) -> Text { tab.texts(css("#clock b"))[0] }
+
+test "tapping a dish lists each of its stops, and accounts for all of it" {
+  index = each(0, 1, 2)
+  dish = Evening(7).dishes[index]
+  tab = open_case(7)
+  tab.click(on_table(index))
+
+  expect tab.has_text(css("#journey h2"), Evening(7).households[0].family.cook)
+  expect reader.numbers(tab, "#journey .origin") == [dish.amount, 1]
+  expect tab.texts(css("#journey time")) == dish.stops.map(stop => time_text(stop.minute))
+  expect reader.numbers(tab, "#journey li b") == dish.stops.map(stop => stop.place.house + 1)
+
+  eaten = reader.numbers(tab, "#journey li span").sum()
+  expect eaten + dish.parcels.sum(parcel => parcel.amount) == dish.amount
+  var fate: List<Int> = [eaten]
+  for parcel in dish.parcels { fate.extend([parcel.amount, parcel.house + 1]) }
+  expect reader.numbers(tab, "#journey .fate") == fate
+}
+
+test "choosing a stop shows the dish at that time, in front of that house" {
+  stop = Evening(7).dishes[1].stops[3]
+  tab = open_case(7)
+  tab.click(on_table(1))
+  tab.click(css("#stop-3 button"))
+
+  expect time_shown(tab) == time_text(stop.minute)
+  expect tab.attribute(css("#stop-3 button"), "aria-current") == "step"
+  expect reader.house_behind(tab, tab.bounding_box(on_table(1))) == stop.place.house
+}
+
+test "a journey plays by itself, can be paused, and starts again once it's over" {
+  set_time_limit(2m)
+  tab = open_case(7, is_still: false)
+  tab.set_frame_rate(10)
+  tab.click(on_table(1))
+  wait(4s)
+  tab.click("Pause")
+  paused_at = time_shown(tab)
+  wait(2s)
+  expect paused_at > "19:00" and time_shown(tab) == paused_at
+
+  tab.click("Play")
+  expect becomes_true(40s, () => tab.is_visible("Play"))
+  expect time_shown(tab) == time_text(Evening(7).dishes[1].last_stop().minute)
+  tab.click("Play")
+  expect time_shown(tab) < "18:00"
+}
+
+test "the button, Escape and scrolling each bring the report back" {
+  tab = open_case(7)
+  tab.click(on_table(0))
+  expect tab.count(css("#journey")) == 1 and not tab.is_visible(css("h1"))
+
+  match each(0, 1, 2) {
+    0 => tab.click("Back to the report")
+    1 => tab.press("escape")
+    else => read_to(tab, :terms)
+  }
+
+  expect tab.count(css("#journey")) == 0 and tab.is_visible(css("h1"))
+  expect tab.has_text(css("#clock"), "· 0 eaten")
+}

@@ -1,0 +1,83 @@
+// The card that takes the report's place while a dish is being followed.
+import icons { Icon }
+import ../rules/clock { time_text }
+import ../rules/dishes { Dish, Stop }
+import ../rules/places { door }
+import ../state/case_file
+import ../state/journey
+import ../state/viewpoint
+import ./wording { dish_title, listed }
+
+const excuses: List<Text> = [
+  "to be polite", "under protest", "for the children", "only to taste", "under supervision",
+  "as a favour", "to make room",
+]
+
+const refusals: List<Text> = ["“After you.”", "Admired, and passed on", "“Have they had any?”"]
+
+pub view JourneyCard(dish: Dish) {
+  live reached = dish.stops.find_last_where(stop => stop.minute <= viewpoint.whole_minute)
+
+  task keep_stop_in_sight {
+    restart on @reached
+
+    if journey.is_playing and @reached is some(index) { Window.scroll_into_view("stop-{index}") }
+  }
+
+  <aside id="journey" class="caption" aria-label="A dish’s journey" tabindex="-1" autofocus>
+    <h2>{dish_title(case_file.tonight, dish)}</h2>
+    <div class="custody">
+      <p class="origin">{origin(dish)}</p>
+      <ol>
+        for index, stop in dish.stops key index {
+          <li id="stop-{index}">
+            <button
+              class="plain"
+              aria-current={if @reached == index { "step" }}
+              on.click={journey.skip_to(stop.minute)}
+            >
+              <time>{time_text(stop.minute)}</time>
+              " "
+              <b>{door(stop.place.house)}</b>
+              " "
+              <span>
+                if index == 0 { "Set on the table" } else { {remark(dish, stop)} }
+              </span>
+            </button>
+          </li>
+        }
+      </ol>
+      <p class="fate">{fate(dish)}</p>
+    </div>
+    <div class="row">
+      <button class="primary" on.click={journey.leave()}>"Back to the report"</button>
+      <button on.click={if journey.is_playing { journey.pause() } else { journey.play() }}>
+        <Icon name={if journey.is_playing { icons.pause } else { icons.play }}/>
+        if journey.is_playing { "Pause" } else { "Play" }
+      </button>
+    </div>
+  </aside>
+}
+
+fn origin(dish: Dish) -> Text {
+  contents = "{dish.food.course.counted(dish.amount)} ({dish.food.label})"
+  house = dish.declared_by else return "{contents}, handed in by a child who did not stay."
+  "{contents}, declared by {door(house)}."
+}
+
+fn remark(dish: Dish, stop: Stop) -> Text {
+  if stop.eaten == 0 { return refusals[stop.minute % refusals.size] }
+  reason = if stop.minute == clock.sunset {
+    "to break the fast"
+  } else {
+    excuses[stop.minute % excuses.size]
+  }
+
+  "{dish.food.course.counted(stop.eaten)}, {reason}"
+}
+
+fn fate(dish: Dish) -> Text {
+  parcels = listed(dish.parcels.map(parcel => "{parcel.amount} to {door(parcel.house)}"))
+  manners = if dish.carried_home() == 1 { " Nobody would take the last one." } else { "" }
+  "{dish.eaten()} eaten.{manners} Sent home: {parcels}."
+}

@@ -1,0 +1,97 @@
+/* Following a dish. */
+
+.dish {
+  cursor: pointer;
+  pointer-events: auto;
+  -webkit-tap-highlight-color: transparent;
+}
+
+.halo {
+  fill: transparent;
+  stroke-width: 2.5;
+}
+
+.dish:hover .halo,
+.followed .halo {
+  fill: #fff6d8;
+  stroke: var(--red-ink);
+}
+
+.following .dish:not(.followed, :hover) {
+  fill-opacity: 0.45;
+}
+
+.following #report .caption {
+  visibility: hidden;
+}
+
+#journey {
+  position: fixed;
+  z-index: 2;
+  inset: 0 auto 0 1.5rem;
+  display: flex;
+  flex-direction: column;
+  width: calc(var(--column) - 1.75rem);
+  height: fit-content;
+  max-height: calc(100dvh - 1.5rem);
+  margin-block: auto;
+  outline: 0;
+}
+
+.custody {
+  display: grid;
+  gap: 0.6rem;
+  overflow-y: auto;
+  overscroll-behavior: contain;
+  font-size: 0.94em;
+}
+
+.custody ol {
+  padding: 0;
+  list-style: none;
+}
+
+.custody li {
+  margin: 0;
+}
+
+.custody button {
+  display: grid;
+  grid-template-columns: 3em 3.2em 1fr;
+  align-items: baseline;
+  gap: 0.3em;
+  width: 100%;
+  padding: 0.3rem 0.5rem;
+  border-left: 4px solid #e2cba0;
+  border-radius: 0;
+  font: inherit;
+  text-align: start;
+}
+
+.custody button:is(:hover, [aria-current]) {
+  background: #f3e2bb;
+}
+
+.custody [aria-current] {
+  border-color: var(--red-ink);
+}
+
+.custody time {
+  color: var(--faded-ink);
+  font: 0.82em var(--typewriter);
+}
+
+@media (orientation: portrait) {
+  #journey {
+    inset: var(--stage-height) 0 0;
+    width: auto;
+    height: auto;
+    margin: 0;
+    padding-block: 0.7rem;
+    border-radius: 0;
+  }
+
+  #journey h2 {
+    font-size: 1.2em;
+  }
+}
