@@ -22,6 +22,17 @@
   --lift: -2px 3px 0 rgb(30 14 40 / 0.16), -5px 10px 22px rgb(20 10 30 / 0.3);
 }
 
+/* Stet's dialogs and tables are cut from the same paper as the captions. */
+main.light {
+  --background: var(--paper);
+  --card: var(--paper);
+  --popover: var(--paper);
+  --muted: #f3e2bb;
+  --secondary: #f0deb4;
+  --border: #e2cba0;
+  background: none;
+}
+
 body {
   margin: 0;
   background: var(--night);

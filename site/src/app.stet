@@ -1,4 +1,5 @@
 import ./report/journey_card { JourneyCard }
+import ./report/register { RegisterButton }
 import ./report/report { Report }
 import ./stage/clock_tag { ClockTag }
 import ./stage/stage { Stage }
@@ -10,7 +11,7 @@ view Page() {
     class.following={journey.followed is not none}
     on.keydown.escape={journey.leave()}
   >
-    <div id="tags"><ClockTag/></div>
+    <div id="tags"><ClockTag/><RegisterButton/></div>
     if journey.dish is some(dish) { <JourneyCard dish={dish} key={journey.followed}/> }
     <Report/>
     <Stage/>

@@ -71,3 +71,19 @@ test "the button, Escape and scrolling each bring the report back" {
   expect tab.count(css("#journey")) == 0 and tab.is_visible(css("h1"))
   expect tab.has_text(css("#clock"), "· 0 eaten")
 }
+
+test "any dish can be followed from the register, by keyboard" {
+  tab = open_case(7)
+  tab.press_in("Follow a dish", "enter")
+  expect tab.count(css(".register tbody button")) == 51
+  expect reader.numbers(tab, ".register tbody tr > :nth-child(n+4)")
+    == Evening(7).dishes.flat_map(dish => [dish.amount, dish.eaten(), dish.carried_home()])
+
+  tab.press_in("Alhaja Bisi’s jollof rice", "enter")
+  expect tab.count(css(".register")) == 0 and tab.is_focused(css("#journey"))
+  expect tab.texts(css("#journey h2")) == ["Alhaja Bisi’s jollof rice"]
+
+  tab.click("Follow a dish")
+  tab.click("Close")
+  expect tab.texts(css("#journey h2")) == ["Alhaja Bisi’s jollof rice"]
+}

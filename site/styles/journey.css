@@ -25,6 +25,16 @@
   visibility: hidden;
 }
 
+#tags > button {
+  background: var(--gold);
+  font-weight: 700;
+}
+
+dialog.register {
+  width: min(52rem, 100vw - 1.5rem);
+  max-width: none;
+}
+
 #journey {
   position: fixed;
   z-index: 2;

@@ -83,7 +83,7 @@
   gap: 0.5rem;
 }
 
-#tags > * {
+#tags > :is(p, button) {
   min-height: 0;
   height: auto;
   margin: 0;
@@ -109,7 +109,7 @@
     justify-content: space-between;
   }
 
-  #tags > * {
+  #tags > :is(p, button) {
     padding: 0.4rem 0.5rem;
     font-size: 0.68rem;
   }

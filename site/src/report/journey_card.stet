@@ -1,7 +1,7 @@
 // The card that takes the report's place while a dish is being followed.
 import icons { Icon }
 import ../rules/clock { time_text }
-import ../rules/dishes { Dish, Stop }
+import ../rules/dishes { Dish }
 import ../rules/places { door }
 import ../state/case_file
 import ../state/journey
@@ -41,7 +41,7 @@ pub view JourneyCard(dish: Dish) {
               <b>{door(stop.place.house)}</b>
               " "
               <span>
-                if index == 0 { "Set on the table" } else { {remark(dish, stop)} }
+                if index == 0 { "Set on the table" } else { {remark(dish, index)} }
               </span>
             </button>
           </li>
@@ -65,12 +65,13 @@ fn origin(dish: Dish) -> Text {
   "{contents}, declared by {door(house)}."
 }
 
-fn remark(dish: Dish, stop: Stop) -> Text {
-  if stop.eaten == 0 { return refusals[stop.minute % refusals.size] }
+fn remark(dish: Dish, index: Size) -> Text {
+  (stop, turn) = (dish.stops[index], dish.amount + index)
+  if stop.eaten == 0 { return refusals[turn % refusals.size] }
   reason = if stop.minute == clock.sunset {
     "to break the fast"
   } else {
-    excuses[stop.minute % excuses.size]
+    excuses[turn % excuses.size]
   }
 
   "{dish.food.course.counted(stop.eaten)}, {reason}"
