@@ -1,6 +1,7 @@
 @import "stet/look";
 @import "./styles/stage.css";
 @import "./styles/report.css";
+@import "./styles/exhibits.css";
 @import "./styles/journey.css";
 
 @palette { color: #a8352a; gray: warm }

@@ -1,5 +1,6 @@
 // The report, which has one caption for each scene.
 import ../story/script { Scene }
+import ./evidence
 import ./opening
 
 pub view Report() {
@@ -21,5 +22,8 @@ view Caption(scene: Scene) {
     :sunset => <opening.Sunset/>
     :supper => <opening.Supper/>
     :discrepancy => <opening.Discrepancy/>
+    :dates_declared => <evidence.DatesDeclared/>
+    :dates_counted => <evidence.DatesCounted/>
+    :bread => <evidence.Bread/>
   }
 }

@@ -54,11 +54,7 @@ pub fn house_account(dishes: [Dish], house: House, course: Course) -> Account {
     if dish.food.course != course { continue }
     if dish.declared_by == house { account.declared += dish.amount }
     account.eaten += dish.stops.sum(stop => if stop.place.house == house { stop.eaten } else { 0 })
-    account.carried_home += dish.parcels.sum(parcel => if parcel.house == house {
-      parcel.amount
-    } else {
-      0
-    })
+    account.carried_home += dish.sent_to(house)
   }
 
   account
@@ -67,4 +63,27 @@ pub fn house_account(dishes: [Dish], house: House, course: Course) -> Account {
 // How many dates, helpings and loaves had been eaten by the end of this minute.
 pub fn eaten_by(dishes: [Dish], minute: Int) -> Int {
   dishes.sum(dish => dish.stops.sum(stop => if stop.minute <= minute { stop.eaten } else { 0 }))
+}
+
+// Some or all of one dish, which is named by its position in the list.
+pub data Portion { dish: Size, food: Food, amount: Size }
+
+pub fn declared_by(dishes: [Dish], house: House, course: Course) -> List<Portion> {
+  portions(dishes, course, dish => if dish.declared_by == house { dish.amount } else { 0 })
+}
+
+pub fn carried_home_by(dishes: [Dish], house: House, course: Course) -> List<Portion> {
+  portions(dishes, course, dish => dish.sent_to(house))
+}
+
+fn portions(dishes: [Dish], course: Course, amount_of: fn(Dish) -> Int) -> List<Portion> {
+  var found = List<Portion>()
+  for index, dish in dishes {
+    amount = amount_of(dish)
+    if dish.food.course == course and amount > 0 {
+      found.push(Portion { dish: index, food: dish.food, amount })
+    }
+  }
+
+  found
 }

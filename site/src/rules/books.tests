@@ -30,3 +30,10 @@ expect house_account(two_plates(), 1, :dates) == Account { eaten: 2, carried_hom
 
 expect eaten_by(two_plates(), clock.sunset - 1) == 0
 expect eaten_by(two_plates(), clock.supper) == 5
+
+expect declared_by(two_plates(), 1, :dates).is_empty()
+
+expect carried_home_by(two_plates(), 1, :dates) == [
+  Portion { dish: 0, food: :medjool, amount: 5 },
+  Portion { dish: 1, food: :sukkari, amount: 7 },
+]

@@ -46,6 +46,10 @@ pub fn Dish.is_unrecorded(self) -> Bool { @declared_by is none }
 pub fn Dish.eaten(self) -> Int { @stops.sum(stop => stop.eaten) }
 pub fn Dish.carried_home(self) -> Int { @parcels.sum(parcel => parcel.amount) }
 
+pub fn Dish.sent_to(self, house: House) -> Int {
+  @parcels.sum(parcel => if parcel.house == house { parcel.amount } else { 0 })
+}
+
 // Hands the dish on, and returns how much of it is eaten there. That's nothing before sunset, and
 // nobody will ever take the last piece.
 pub fn Dish.pass(edit self, minute: Int, place: Place, wanted: Size) -> Size {

@@ -1,4 +1,6 @@
 // The picture that stays put while the report scrolls.
+import ../exhibits/exhibit { Exhibit }
+import ../state/journey
 import ../state/viewpoint
 import ./backdrop { Backdrop }
 import ./gathering { Gathering }
@@ -13,5 +15,6 @@ pub view Stage() {
       <Layer><Street/><Gathering/></Layer>
     </svg>
     <svg id="tableware" aria-hidden="true"><Layer><Tableware/></Layer></svg>
+    if journey.followed is none { <Exhibit/> }
   </div>
 }

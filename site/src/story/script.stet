@@ -6,14 +6,17 @@ import ../rules/clock
 import ./camera { Camera, Frame }
 
 // A scene that's `on_foot` is part of one unbroken walk. The camera comes to rest on the others.
-pub table Scene | minute: Int       | on_foot: Bool {
-  title         | clock.table_laid  | true
-  terms         | clock.sunset - 52 | true
-  declarations  | clock.sunset - 28 | true
-  waiting       | clock.sunset - 6  | true
-  sunset        | clock.sunset      | true
-  supper        | clock.supper + 40 | true
-  discrepancy   | clock.home_time   | false
+pub table Scene  | minute: Int       | on_foot: Bool {
+  title          | clock.table_laid  | true
+  terms          | clock.sunset - 52 | true
+  declarations   | clock.sunset - 28 | true
+  waiting        | clock.sunset - 6  | true
+  sunset         | clock.sunset      | true
+  supper         | clock.supper + 40 | true
+  discrepancy    | clock.home_time   | false
+  dates_declared | clock.home_time   | false
+  dates_counted  | clock.home_time   | false
+  bread          | clock.home_time   | false
 }
 
 pub fn scene_at(position: F64) -> Scene {
@@ -46,6 +49,7 @@ fn shot(scene: Scene, frame: Frame) -> Camera {
     :sunset => camera.stroll(frame, street_length - 150.0)
     :supper => camera.close_up(frame, house_middle(9))
     :discrepancy => camera.stroll(frame, house_middle(7))
+    :dates_declared | :dates_counted | :bread => camera.overview(frame)
   }
 }
 

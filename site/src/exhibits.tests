@@ -1,0 +1,60 @@
+import test_tabs { css }
+import ./reader { house_behind, numbers, open_case, read_to }
+import ./rules/evening { Evening }
+import ./rules/menu { Course, Food }
+import ./story/script { Scene }
+
+with test_tabs
+
+// These go back to the dishes, so that they share no sums with the page.
+fn packed(evening: Evening, food: Food, house: Int) -> Int {
+  parcels = evening.dishes.filter(dish => dish.food == food).flat_map(dish => dish.parcels)
+  parcels.filter(parcel => parcel.house == house).sum(parcel => parcel.amount)
+}
+
+fn tally_line(evening: Evening, food: Food) -> List<Int> {
+  makers = evening.households.filter(household => household.family.food(food.course) == food)
+  stops = evening.dishes.filter(dish => dish.food == food).flat_map(dish => dish.stops)
+  [
+    makers.sum(household => household.brings.of_course(food.course)),
+    stops.sum(stop => stop.eaten),
+    evening.households.sum(household => packed(evening, food, household.house)),
+  ]
+}
+
+test "each bar stands over its own house, and has one piece for each date or loaf" {
+  set_time_limit(2m)
+  (scene, course) = each((Scene.dates_counted, Course.dates), (Scene.bread, Course.bread))
+  evening = Evening(7)
+  tab = open_case(7)
+  read_to(tab, scene)
+
+  for house, household in evening.households {
+    (declared, home) = (".declared[data-house='{house}']", ".home[data-house='{house}']")
+    brought = household.brings.of_course(course)
+    expect numbers(tab, "{declared} text") == [brought]
+    expect tab.count(css("{declared} [data-food={household.family.food(course).name}] .item"))
+      == brought
+    expect numbers(tab, "{home} text") == [course.foods().sum(food => packed(evening, food, house))]
+    for food in course.foods() {
+      expect tab.count(css("{home} [data-food={food.name}] .item")) == packed(evening, food, house)
+    }
+
+    (left, right) = (tab.bounding_box(css(declared)), tab.bounding_box(css(home)))
+    expect house_behind(tab, left) == house and house_behind(tab, right) == house
+    expect left.x < right.x and left.height <= right.height
+  }
+
+  expect numbers(tab, "#scene-{scene.name} tbody tr > *")
+    == course.foods().flat_map(food => tally_line(evening, food))
+}
+
+test "the dates that went home come second, and tapping a stack follows its plate" {
+  tab = open_case(7)
+  read_to(tab, :dates_declared)
+  expect tab.count(css(".bar.declared")) == 12 and tab.count(css(".bar.home")) == 0
+
+  tab.click(css(".declared[data-house='4'] .dish"))
+  expect tab.texts(css("#journey h2"))
+    == ["{Evening(7).households[4].family.cook}’s plate of dates"]
+}

@@ -1,0 +1,71 @@
+// The chart that hangs in the sky for each scene.
+import ../art/shapes { Point, ease }
+import ../rules/menu { Course, Food }
+import ../state/case_file
+import ../state/reading
+import ../state/viewpoint
+import ../story/camera
+import ./plot { Plot }
+import ./specimen { Specimen }
+import ./stacks { Stacks }
+
+live sky = Plot { frame: viewpoint.frame }
+
+pub view Exhibit() {
+  match reading.scene {
+    :dates_declared | :dates_counted => <Dates shows_home={reading.scene == :dates_counted}/>
+    :bread => <Bread/>
+    else => {}
+  }
+}
+
+view Dates(shows_home: Bool) {
+  <Chart
+    title="Exhibit A: every date"
+    note={if shows_home { "Left, declared. Right, carried home." } else { "As declared." }}
+    foods={Course.dates.foods()}
+  >
+    <Stacks plot={@sky} course={:dates} shows_home={shows_home}/>
+  </Chart>
+}
+
+view Bread() {
+  <Chart
+    title="Exhibit C: every loaf"
+    note="Left, declared. Right, carried home."
+    foods={Course.bread.foods()}
+  >
+    <Stacks plot={@sky} course={:bread} shows_home={true}/>
+  </Chart>
+}
+
+// A chart is laid out for the overview. It stays pinned above its houses as the camera leaves.
+view Chart(title: Str, note: Str, foods: List<Food> = [], children: view()) {
+  live zoom = camera.overview(viewpoint.frame).pixel / viewpoint.seen_from.pixel
+  live laid_out_at = @sky.place(Point { x: 0.0, y: 0.0 })
+  live now_at = viewpoint.seen_from.project(viewpoint.frame, Point { x: 0.0, y: 0.0 })
+
+  <figure id="exhibit" style.opacity={1.0 - ease(@zoom, 1.0, 1.8)}>
+    <svg role="img" aria-label={title} font-size={@sky.font_size()}>
+      <g transform="translate({@now_at.x - @laid_out_at.x * @zoom} {@now_at.y - @laid_out_at.y * @zoom}) scale({@zoom})">
+        <HouseLabels/>
+        children()
+      </g>
+    </svg>
+    <figcaption>
+      <b>{title}</b>
+      <span>{note}</span>
+      for kind in foods { <Specimen kind={kind}/> }
+    </figcaption>
+  </figure>
+}
+
+view HouseLabels() {
+  for household in case_file.tonight.households {
+    x = @sky.column(household.house)
+    <text class="figure" x={x} y={@sky.frame.height - 25.0}>{household.house + 1}</text>
+    if not @sky.is_cramped() {
+      <text class="surname" x={x} y={@sky.frame.height - 9.0}>{household.family.surname}</text>
+    }
+  }
+}

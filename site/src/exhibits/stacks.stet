@@ -1,0 +1,95 @@
+// A bar chart that's made of the food itself, with one piece of paper for each date or loaf.
+import ../art/food
+import ../art/paper
+import ../art/shapes { bowl, polygon }
+import ../rules/books { Portion }
+import ../rules/menu { Course, Food }
+import ../rules/places { house_count }
+import ../stage/cutout { Cutout }
+import ../state/case_file
+import ../state/journey
+import ./plot { Plot }
+
+// The room that one item takes in a bar, and how many lie side by side.
+data Cell { width: F64, height: F64, across: Int }
+
+fn cell_for(plot: Plot, course: Course, tallest: Int) -> Cell {
+  across = if course == :dates { 2 } else { 1 }
+  width = plot.column_width() * 0.36 / F64(across)
+  Cell { width, height: min(plot.height() / F64(tallest.ceil_div(across)), width), across }
+}
+
+pub view Stacks(plot: Plot, course: Course, shows_home: Bool) {
+  live dishes = case_file.tonight.dishes
+  live tallest = List
+      .filled_by(house_count, house => case_file.tonight.house_account(house, course).carried_home)
+      .max()
+    else 1
+  live cell = cell_for(plot, course, @tallest)
+
+  half = plot.column_width() * 0.195
+
+  for house in 0..house_count {
+    <g
+      class="bar declared"
+      data-house={house}
+      transform="translate({plot.column(house) - half} {plot.base()})"
+    >
+      <Bar portions={books.declared_by(@dishes, house, course)} cell={@cell}/>
+      <path d={bowl(0.0, 0.0, half, half * 0.4)} fill={paper.blue}/>
+    </g>
+    if shows_home {
+      <g
+        class="bar home"
+        data-house={house}
+        transform="translate({plot.column(house) + half} {plot.base()})"
+      >
+        <Bar portions={books.carried_home_by(@dishes, house, course)} cell={@cell}/>
+        <path d={tub(half)} fill={paper.cream}/>
+      </g>
+    }
+  }
+}
+
+fn tub(half: F64) -> Text {
+  polygon([(-half, 0.0), (half, 0.0), (half * 0.8, half * 0.7), (-half * 0.8, half * 0.7)])
+}
+
+view Bar(portions: [Portion], cell: Cell) {
+  total = portions.sum(portion => portion.amount)
+
+  for i, portion in portions key portion.dish {
+    below = portions[..i].sum(earlier => earlier.amount)
+    <g class="dish" data-food={portion.food} on.click={journey.follow(portion.dish)}>
+      for number in below..below + portion.amount {
+        <Item kind={portion.food} number={number} cell={cell}/>
+      }
+    </g>
+  }
+  <text class="figure" y={-cell.height * F64(total.ceil_div(cell.across)) - 6.0}>{total}</text>
+}
+
+view Item(kind: Food, number: Int, cell: Cell) {
+  x = cell.width * (F64(number % cell.across) - F64(cell.across - 1) / 2.0)
+  y = -cell.height * (F64(number / cell.across) + 0.5)
+  delay = -1.6 * y
+
+  // There are some 1,500 dates, so each is a single shape.
+  if kind.course == :dates {
+    <ellipse
+      class="item date"
+      cx={x + cell.width * 0.06 * shapes.wobble(x, y)}
+      cy={y}
+      rx={cell.width * 0.5}
+      ry={min(cell.height * 0.52, cell.width * 0.42)}
+      fill={food.color(kind)}
+      style.animation-delay="{delay}ms"
+    />
+  } else {
+    <g class="item" style.animation-delay="{delay}ms">
+      <g transform="translate({x} {y}) scale({min(cell.height * 1.15, cell.width) / 25.0})">
+        <Cutout art={food.specimen(kind)}/>
+      </g>
+    </g>
+  }
+}

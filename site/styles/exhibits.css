@@ -1,0 +1,126 @@
+/* The charts in the sky, and the tables that go with them. */
+
+#exhibit {
+  position: absolute;
+  inset: 0;
+  margin: 0;
+  pointer-events: none;
+  will-change: opacity;
+}
+
+#exhibit > svg {
+  display: block;
+  width: 100%;
+  height: 100%;
+  font-family: var(--serif);
+  text-anchor: middle;
+  fill: var(--paper);
+}
+
+#exhibit figcaption {
+  position: absolute;
+  inset: 2.9rem 1rem auto calc(var(--column) + 3.6vw);
+  display: flex;
+  flex-wrap: wrap;
+  align-items: center;
+  gap: 0 1em;
+  color: #e5dcf2;
+  font: 1rem/1.3 var(--serif);
+}
+
+#exhibit figcaption b {
+  width: 100%;
+  color: var(--paper);
+  font-size: 1.55em;
+}
+
+.figure {
+  font-weight: 700;
+}
+
+.declared .figure {
+  fill: #a9cfe9;
+  font-weight: 400;
+}
+
+.surname {
+  fill: #cfc5e6;
+  font-size: 0.9em;
+}
+
+.date {
+  stroke: rgb(40 16 30 / 0.6);
+  stroke-width: 0.7;
+}
+
+/* A tap between two dates still counts. */
+.bar .dish {
+  pointer-events: bounding-box;
+}
+
+.bar .dish:hover {
+  filter: brightness(1.25);
+}
+
+.specimen {
+  display: inline-flex;
+  align-items: center;
+  gap: 0.3em;
+  vertical-align: middle;
+  white-space: nowrap;
+}
+
+.specimen svg {
+  width: 1.4em;
+  height: 1.4em;
+}
+
+.tally :is(th, td) {
+  height: auto;
+  min-width: 0;
+  background: var(--paper);
+  padding: 0.3rem 0.25rem;
+  font-size: 0.95rem;
+}
+
+.tally thead th {
+  font-size: 0.8rem;
+  vertical-align: bottom;
+  white-space: normal;
+}
+
+@media (prefers-reduced-motion: no-preference) {
+  .item {
+    animation: land 0.25s ease-in backwards;
+  }
+
+  .bar .figure {
+    animation: land 0.25s 0.7s backwards;
+  }
+}
+
+@keyframes land {
+  from {
+    visibility: hidden;
+    translate: 0 -26px;
+  }
+}
+
+@media (max-width: 700px), (max-height: 560px) {
+  #exhibit figcaption {
+    top: 2.5rem;
+    gap: 0 0.6em;
+    font-size: 0.72rem;
+    line-height: 1.15;
+  }
+
+  #exhibit figcaption b {
+    font-size: 1.35em;
+  }
+}
+
+@media (orientation: portrait) {
+  #exhibit figcaption {
+    left: 0.9rem;
+  }
+}
