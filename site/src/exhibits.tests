@@ -58,3 +58,37 @@ test "the dates that went home come second, and tapping a stack follows its plat
   expect tab.texts(css("#journey h2"))
     == ["{Evening(7).households[4].family.cook}’s plate of dates"]
 }
+
+test "a ribbon has a knot above each house that the dish reached, at the time that it did" {
+  set_time_limit(2m)
+  tab = open_case(7)
+  read_to(tab, :ribbons)
+  expect tab.count(css(".kite")) == 12
+  expect numbers(tab, "#scene-ribbons b") == [12, tab.count(css(".knot")) - 12]
+
+  read_to(tab, :pots)
+  expect tab.count(css(".kite")) == 20 and tab.count(css(".query")) == 8
+  expect tab.texts(css(".hour")) == ["19:00", "19:30", "20:00", "20:30"]
+  (rules, houses) = (tab.bounding_boxes(css(".rule")), tab.bounding_boxes(css(".house")))
+  for index, dish in Evening(7).dishes {
+    if dish.food.course != :cooked { continue }
+    knots = tab.bounding_boxes(css(".kite[data-dish='{index}'] .knot"))
+    expect knots.size == dish.stops.size
+    for i, stop in dish.stops {
+      (x, y) = reader.middle(knots[i])
+      (seven, eight) = (reader.middle(rules[0]).1, reader.middle(rules[2]).1)
+      expect (60.0 * (y - seven) / (eight - seven)).round() == F64(max(stop.minute - 19 * 60, 0))
+      expect 0.0 < x - houses[stop.place.house].x < houses[stop.place.house].width
+    }
+  }
+}
+
+test "an unrecorded pot's journey doesn't give away the cook" {
+  evening = Evening(7)
+  pot = evening.dishes.find_last_where(dish => dish.recipe == :pot) else panic("there are pots")
+  tab = open_case(7)
+  read_to(tab, :pots)
+  tab.click(css(".kite[data-dish='{pot}'] .tip"))
+  expect tab.texts(css("#journey h2")) == ["An unrecorded pot"]
+  expect not tab.has_text(css("#journey"), evening.culprit.family.cook)
+}

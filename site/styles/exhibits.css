@@ -62,6 +62,40 @@
   filter: brightness(1.25);
 }
 
+.rule {
+  stroke: rgb(251 243 224 / 0.22);
+  stroke-dasharray: 2 5;
+}
+
+.hour {
+  fill: #cfc5e6;
+  font-size: 0.9em;
+  text-anchor: start;
+}
+
+.knot {
+  fill: var(--paper);
+  stroke: var(--night);
+}
+
+.query {
+  fill: var(--ink);
+  font-weight: 700;
+}
+
+.declared-kites {
+  transition: opacity 0.6s;
+}
+
+.declared-kites.faded {
+  opacity: 0.22;
+}
+
+.kite:hover .ribbon {
+  stroke: var(--paper);
+  stroke-width: 1.5;
+}
+
 .specimen {
   display: inline-flex;
   align-items: center;

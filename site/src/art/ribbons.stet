@@ -13,14 +13,15 @@ pub fn color(dish: Dish) -> Literal {
   declared_colors[house % declared_colors.size]
 }
 
-// Cuts a strip along a line. It narrows and widens as it goes, as a twisted ribbon would.
-pub fn along(line: [Point], width: F64) -> Text {
+// Cuts a strip along a line. Like a real ribbon, it looks thinnest where it's seen from the edge,
+// which is wherever the line runs at the angle `edge_on`.
+pub fn along(line: [Point], width: F64, edge_on: F64 = 0.0) -> Text {
   if line.size < 2 { return "" }
   var one_edge = List<(F64, F64)>(), other_edge = List<(F64, F64)>()
   for i, point in line {
     (before, after) = (line[max(i - 1, 0)], line[min(i + 1, line.size - 1)])
     heading = (after.y - before.y).atan2(after.x - before.x)
-    reach = width * (0.16 + 0.34 * ((point.x + point.y) / (width * 5.0)).cos().abs())
+    reach = width * (0.08 + 0.42 * (heading - edge_on).sin().abs())
     one_edge.push((point.x + reach * heading.sin(), point.y - reach * heading.cos()))
     other_edge.push((point.x - reach * heading.sin(), point.y + reach * heading.cos()))
   }

@@ -1,9 +1,23 @@
-// The scissors. Each function returns SVG path data. Closed shapes all run clockwise, so any of
+// The scissors. A shape is SVG path data. Closed shapes all run clockwise, so any of
 // them can be joined into one path without making holes where they overlap.
 
 pub data Point { x: F64, y: F64 }
 
 pub fn mix(from: F64, to: F64, part: F64) -> F64 { from + (to - from) * part }
+
+fn Point.toward(self, other: Point, part: F64) -> Point {
+  Point { x: mix(@x, other.x, part), y: mix(@y, other.y, part) }
+}
+
+// Points along a Bézier curve, including both of its ends.
+pub fn curve(from: Point, leaving: Point, arriving: Point, to: Point, steps: Size) -> List<Point> {
+  List.filled_by(steps + 1, step => {
+    part = F64(step) / F64(steps)
+    middle = leaving.toward(arriving, part)
+    early = from.toward(leaving, part).toward(middle, part)
+    early.toward(middle.toward(arriving.toward(to, part), part), part)
+  })
+}
 
 // Goes smoothly from 0 to 1 as `value` goes from `low` to `high`.
 pub fn ease(value: F64, low: F64, high: F64) -> F64 {

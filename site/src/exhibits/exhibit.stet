@@ -6,6 +6,7 @@ import ../state/reading
 import ../state/viewpoint
 import ../story/camera
 import ./plot { Plot }
+import ./ribbon_chart { Hours, Kites }
 import ./specimen { Specimen }
 import ./stacks { Stacks }
 
@@ -14,6 +15,7 @@ live sky = Plot { frame: viewpoint.frame }
 pub view Exhibit() {
   match reading.scene {
     :dates_declared | :dates_counted => <Dates shows_home={reading.scene == :dates_counted}/>
+    :ribbons | :pots => <Cooking shows_pots={reading.scene == :pots}/>
     :bread => <Bread/>
     else => {}
   }
@@ -26,6 +28,16 @@ view Dates(shows_home: Bool) {
     foods={Course.dates.foods()}
   >
     <Stacks plot={@sky} course={:dates} shows_home={shows_home}/>
+  </Chart>
+}
+
+view Cooking(shows_pots: Bool) {
+  <Chart title="Exhibit B: the movements of the cooking" note="Each knot is a pair of hands." foods={Course.cooked.foods()}>
+    <Hours plot={@sky}/>
+    <g class="declared-kites" class.faded={shows_pots}>
+      <Kites plot={@sky} is_shown={dish => dish.food.course == :cooked and not dish.is_unrecorded()}/>
+    </g>
+    if shows_pots { <Kites plot={@sky} is_shown={dish => dish.recipe == :pot}/> }
   </Chart>
 }
 

@@ -24,6 +24,8 @@ view Caption(scene: Scene) {
     :discrepancy => <opening.Discrepancy/>
     :dates_declared => <evidence.DatesDeclared/>
     :dates_counted => <evidence.DatesCounted/>
+    :ribbons => <evidence.Ribbons/>
+    :pots => <evidence.Pots/>
     :bread => <evidence.Bread/>
   }
 }

@@ -36,11 +36,12 @@ pub view Tableware() {
 
 view Trail(dish: Dish, length: F64) {
   live progress = passing.progress_at(dish, viewpoint.minute) else 0.0
-  live outline = ribbons.along(passing.trail(dish, @progress, length), 13.0)
+  live outline = ribbons.along(passing.trail(dish, @progress, length), 16.0, edge_on: 0.8)
 
   <path class="trail" d={@outline} fill={ribbons.color(dish)}/>
 }
 
+// Dishes are for the pointer. The register is the keyboard's way to the same journeys.
 view DishOnTable(dish: Dish, index: Size) {
   live at =
     passing.progress_at(dish, viewpoint.minute).map(progress => passing.position(dish, progress))
@@ -51,7 +52,7 @@ view DishOnTable(dish: Dish, index: Size) {
       for i, place in street_plan.places_beside(at.x) key i { <Arm place={place} dish_at={at}/> }
     }
     <g
-      class="dish"
+      class="dish" role="presentation"
       class.followed={journey.followed == index}
       on.click={journey.follow(index)}
       data-dish={index}

@@ -16,6 +16,8 @@ pub table Scene  | minute: Int       | on_foot: Bool {
   discrepancy    | clock.home_time   | false
   dates_declared | clock.home_time   | false
   dates_counted  | clock.home_time   | false
+  ribbons | clock.home_time | false
+  pots | clock.home_time | false
   bread          | clock.home_time   | false
 }
 
@@ -49,7 +51,7 @@ fn shot(scene: Scene, frame: Frame) -> Camera {
     :sunset => camera.stroll(frame, street_length - 150.0)
     :supper => camera.close_up(frame, house_middle(9))
     :discrepancy => camera.stroll(frame, house_middle(7))
-    :dates_declared | :dates_counted | :bread => camera.overview(frame)
+    :dates_declared | :dates_counted | :ribbons | :pots | :bread => camera.overview(frame)
   }
 }
 

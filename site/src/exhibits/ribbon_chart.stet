@@ -1,0 +1,74 @@
+// The dishes fly up from the table like kites, and each one's ribbon is the way that it went.
+import ../art/food
+import ../art/ribbons
+import ../art/shapes { Point, ease, mix }
+import ../rules/clock
+import ../rules/dishes { Dish }
+import ../rules/places { house_count }
+import ../stage/cutout { Cutout }
+import ../state/case_file
+import ../state/journey
+import ../state/reading
+import ./plot { Plot }
+import ./routes
+
+// Goes from 0 to 1 once its view has appeared.
+helper unfurling(milliseconds: F64) {
+  pub var part = if reading.prefers_stillness { 1.0 } else { 0.0 }
+
+  task unfurl {
+    began = await Window.next_frame()
+    while @part < 1.0 {
+      now = await Window.next_frame()
+      @part = ease(now - began, 0.0, milliseconds)
+    }
+  }
+}
+
+pub view Hours(plot: Plot) {
+  left = plot.column(0) - plot.column_width() * 1.15
+  right = plot.column(house_count - 1) + plot.column_width() / 2.0
+  for minute in clock.supper..clock.home_time by 30 {
+    y = routes.level(plot, F64(minute))
+    <line class="rule" x1={left} x2={right} y1={y} y2={y}/>
+    <text class="hour" x={left} y={y - 4.0}>{clock.time_text(minute)}</text>
+  }
+}
+
+pub view Kites(plot: Plot, is_shown: fn(Dish) -> Bool) {
+  live growth = unfurling(2600.0)
+  live ceiling = routes.level(plot, mix(F64(clock.supper), F64(clock.home_time), @growth.part))
+
+  for index, dish in case_file.tonight.dishes if is_shown(dish) key index {
+    <g class="dish kite" role="presentation" data-dish={index} fill={ribbons.color(dish)} on.click={journey.follow(index)}>
+      <Kite plot={plot} dish={dish} ceiling={@ceiling}/>
+    </g>
+  }
+}
+
+view Kite(plot: Plot, dish: Dish, ceiling: F64) {
+  live route = routes.route(plot, dish)
+  live flown = @route.filter(point => point.y >= ceiling)
+  live art = food.dish(dish.recipe, dish.food)
+
+  tip = @flown.last() else return
+  <Ribbon plot={plot} line={@flown}/>
+  for i, stop in dish.stops key i {
+    knot = routes.knot(plot, stop)
+    if knot.y >= ceiling { <circle class="knot" cx={knot.x} cy={knot.y} r={plot.font_size() * 0.19}/> }
+  }
+  if dish.is_unrecorded() {
+    <circle cx={@route[0].x} cy={@route[0].y} r={plot.font_size() * 0.7}/>
+    <text class="query" x={@route[0].x} y={@route[0].y} dy="0.35em">"?"</text>
+  }
+  <g class="tip" transform="translate({tip.x} {tip.y}) scale({plot.font_size() / 23.0})">
+    <circle class="halo" cy="-22" r="38"/>
+    <Cutout art={@art}/>
+  </g>
+}
+
+view Ribbon(plot: Plot, line: [Point]) {
+  outline = ribbons.along(line, 1.5 + plot.column_width() * 0.13)
+  <path class="shadow" d={outline}/>
+  <path class="ribbon" d={outline}/>
+}
