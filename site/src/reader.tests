@@ -38,4 +38,6 @@ pub fn house_behind(tab: BrowserTab, box: BoundingBox) -> Int {
   tab.bounding_boxes(css(".house")).count(house => house.x + house.width < box.x + box.width / 2.0)
 }
 
-pub fn middle(box: BoundingBox) -> (F64, F64) { (box.x + box.width / 2.0, box.y + box.height / 2.0) }
+pub fn middle(box: BoundingBox) -> (F64, F64) {
+  (box.x + box.width / 2.0, box.y + box.height / 2.0)
+}

@@ -93,6 +93,17 @@ section .caption > h2:first-child::before {
   border-bottom: 1px solid #e2cba0;
 }
 
+.habits {
+  display: flex;
+  flex-wrap: wrap;
+  justify-content: space-between;
+  gap: 0.2rem 0.6rem;
+  padding: 0.4rem 0;
+  border-block: 1px solid #e2cba0;
+  font-size: 0.9em;
+}
+
+.verdict,
 .totals b {
   color: var(--red-ink);
 }

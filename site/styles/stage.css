@@ -121,9 +121,67 @@
   stroke-linecap: round;
 }
 
+.shutter {
+  transform-box: fill-box;
+  transform-origin: left;
+}
+
+.shutter.right {
+  transform-origin: right;
+}
+
+.shutter.open {
+  scale: -0.7 1;
+}
+
+.stamp,
+.speech {
+  text-anchor: middle;
+  text-rendering: geometricPrecision;
+}
+
+.stamp {
+  fill: var(--paper);
+  rotate: -8deg;
+}
+
+.stamp .border {
+  stroke: var(--red-ink);
+  stroke-width: 1.4;
+}
+
+.stamp text {
+  fill: var(--red-ink);
+  font: 700 13px var(--typewriter);
+}
+
+.speech text {
+  fill: var(--ink);
+  font: italic 21px var(--serif);
+}
+
 @media (prefers-reduced-motion: no-preference) {
+  .shutter {
+    transition: scale 0.7s 0.3s;
+  }
+
+  .stamp {
+    animation: thump 0.2s ease-in backwards;
+  }
+
+  .speech {
+    animation: pile-up 0.25s 0.9s backwards;
+  }
+
   .tubs {
     animation: pile-up 0.6s ease-out;
+  }
+}
+
+@keyframes thump {
+  from {
+    opacity: 0;
+    scale: 2.2;
   }
 }
 

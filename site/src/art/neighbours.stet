@@ -1,10 +1,11 @@
 // The three hundred. Each figure is cut with the middle of its head at (0, 0).
 import random
+import ../rules/families { Family }
 import ../rules/households { Household }
 import ../rules/places { places_per_house }
 import ./paper { Collage }
 import ./shapes { Point, arch, disc, dome, oval, sliver, snip }
-import ./street_plan { house_width }
+import ./street_plan { house_width, sill }
 
 // Those in the near row have their backs to us.
 pub type Row = standing | far | near
@@ -108,4 +109,29 @@ pub fn face(has_eaten: Bool) -> Text {
   } else {
     disc(-3.0, -1.0, 1.7) + disc(7.0, -1.0, 1.7) + oval(1.5, 8.0, 2.8, 0.8)
   }
+}
+
+// A household's cook, as she appears at her window.
+pub fn cook(family: Family) -> Neighbour {
+  Neighbour {
+    row: :far,
+    at: Point { x: sill.x, y: sill.y - 84.0 },
+    scale: 1.75,
+    head: if family == :brennan { :bun } else { :scarf },
+    skin: skins[complexion(family)],
+    coat: coats[Int(family) % coats.size],
+    cloth: cloths[2 + Int(family) % (cloths.size - 2)],
+  }
+}
+
+table complexion(family: Family) -> Size {
+  :brennan or :begic or :yilmaz   => 0
+  :haddad or :karimi or :benali   => 1
+  :qureshi or :santoso or :rahman => 2
+  :warsame or :osman              => 3
+  :adeyemi                        => 4
+}
+
+pub fn spectacles() -> Text {
+  shapes.ring(-5.3, -0.5, 5.3, 4.5) + shapes.ring(5.3, -0.5, 5.3, 4.5)
 }

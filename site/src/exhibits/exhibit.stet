@@ -32,12 +32,21 @@ view Dates(shows_home: Bool) {
 }
 
 view Cooking(shows_pots: Bool) {
-  <Chart title="Exhibit B: the movements of the cooking" note="Each knot is a pair of hands." foods={Course.cooked.foods()}>
+  <Chart
+    title="Exhibit B: the movements of the cooking"
+    note="Each knot is a pair of hands."
+    foods={Course.cooked.foods()}
+  >
     <Hours plot={@sky}/>
     <g class="declared-kites" class.faded={shows_pots}>
-      <Kites plot={@sky} is_shown={dish => dish.food.course == :cooked and not dish.is_unrecorded()}/>
+      <Kites
+        plot={@sky}
+        is_shown={dish => dish.food.course == :cooked and not dish.is_unrecorded()}
+      />
     </g>
-    if shows_pots { <Kites plot={@sky} is_shown={dish => dish.recipe == :pot}/> }
+    if shows_pots {
+      <Kites plot={@sky} is_shown={dish => dish.recipe == :pot}/>
+    }
   </Chart>
 }
 

@@ -28,6 +28,7 @@ helper unfurling(milliseconds: F64) {
 pub view Hours(plot: Plot) {
   left = plot.column(0) - plot.column_width() * 1.15
   right = plot.column(house_count - 1) + plot.column_width() / 2.0
+
   for minute in clock.supper..clock.home_time by 30 {
     y = routes.level(plot, F64(minute))
     <line class="rule" x1={left} x2={right} y1={y} y2={y}/>
@@ -40,7 +41,13 @@ pub view Kites(plot: Plot, is_shown: fn(Dish) -> Bool) {
   live ceiling = routes.level(plot, mix(F64(clock.supper), F64(clock.home_time), @growth.part))
 
   for index, dish in case_file.tonight.dishes if is_shown(dish) key index {
-    <g class="dish kite" role="presentation" data-dish={index} fill={ribbons.color(dish)} on.click={journey.follow(index)}>
+    <g
+      class="dish kite"
+      role="presentation"
+      data-dish={index}
+      fill={ribbons.color(dish)}
+      on.click={journey.follow(index)}
+    >
       <Kite plot={plot} dish={dish} ceiling={@ceiling}/>
     </g>
   }
@@ -52,10 +59,13 @@ view Kite(plot: Plot, dish: Dish, ceiling: F64) {
   live art = food.dish(dish.recipe, dish.food)
 
   tip = @flown.last() else return
+
   <Ribbon plot={plot} line={@flown}/>
   for i, stop in dish.stops key i {
     knot = routes.knot(plot, stop)
-    if knot.y >= ceiling { <circle class="knot" cx={knot.x} cy={knot.y} r={plot.font_size() * 0.19}/> }
+    if knot.y >= ceiling {
+      <circle class="knot" cx={knot.x} cy={knot.y} r={plot.font_size() * 0.19}/>
+    }
   }
   if dish.is_unrecorded() {
     <circle cx={@route[0].x} cy={@route[0].y} r={plot.font_size() * 0.7}/>
@@ -69,6 +79,7 @@ view Kite(plot: Plot, dish: Dish, ceiling: F64) {
 
 view Ribbon(plot: Plot, line: [Point]) {
   outline = ribbons.along(line, 1.5 + plot.column_width() * 0.13)
+
   <path class="shadow" d={outline}/>
   <path class="ribbon" d={outline}/>
 }

@@ -60,7 +60,12 @@ view Bar(portions: [Portion], cell: Cell) {
 
   for i, portion in portions key portion.dish {
     below = portions[..i].sum(earlier => earlier.amount)
-    <g class="dish" role="presentation" data-food={portion.food} on.click={journey.follow(portion.dish)}>
+    <g
+      class="dish"
+      role="presentation"
+      data-food={portion.food}
+      on.click={journey.follow(portion.dish)}
+    >
       for number in below..below + portion.amount {
         <Item kind={portion.food} number={number} cell={cell}/>
       }

@@ -30,7 +30,9 @@ pub view DatesCounted() {
 }
 
 pub view Ribbons() {
-  live cooking = case_file.tonight.dishes.filter(dish => dish.food.course == :cooked and not dish.is_unrecorded())
+  live cooking = case_file.tonight.dishes.filter(
+    dish => dish.food.course == :cooked and not dish.is_unrecorded()
+  )
   live passes = @cooking.sum(dish => dish.stops.size - 1)
 
   <h2>"Exhibit B: the cooking"</h2>

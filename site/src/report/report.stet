@@ -1,7 +1,9 @@
 // The report, which has one caption for each scene.
+import ../state/case_file
 import ../story/script { Scene }
 import ./evidence
 import ./opening
+import ./suspects
 
 pub view Report() {
   <article id="report">
@@ -24,8 +26,12 @@ view Caption(scene: Scene) {
     :discrepancy => <opening.Discrepancy/>
     :dates_declared => <evidence.DatesDeclared/>
     :dates_counted => <evidence.DatesCounted/>
+    :first_lead => <suspects.FalseLead lead={case_file.findings.false_leads[0]}/>
     :ribbons => <evidence.Ribbons/>
     :pots => <evidence.Pots/>
+    :second_lead => <suspects.FalseLead lead={case_file.findings.false_leads[1]}/>
     :bread => <evidence.Bread/>
+    :third_lead => <suspects.FalseLead lead={case_file.findings.false_leads[2]}/>
+    :fourth_lead => <suspects.FalseLead lead={case_file.findings.false_leads[3]}/>
   }
 }

@@ -4,6 +4,7 @@ import ../state/journey
 import ../state/viewpoint
 import ./backdrop { Backdrop }
 import ./gathering { Gathering }
+import ./interview { Interview }
 import ./layer { Layer }
 import ./street { Street }
 import ./tableware { Tableware }
@@ -14,7 +15,7 @@ pub view Stage() {
       <Backdrop/>
       <Layer><Street/><Gathering/></Layer>
     </svg>
-    <svg id="tableware" aria-hidden="true"><Layer><Tableware/></Layer></svg>
+    <svg id="tableware" aria-hidden="true"><Layer><Tableware/><Interview/></Layer></svg>
     if journey.followed is none { <Exhibit/> }
   </div>
 }

@@ -7,9 +7,11 @@ import ../art/street_plan { house_left }
 import ../rules/households { Household }
 import ../rules/places { House }
 import ../state/case_file
+import ../state/progress
 import ../state/viewpoint
 import ./backdrop { Scenery }
 import ./cutout { Cutout }
+import ./interview { CookAtWindow }
 
 const tree_x = -150.0
 
@@ -27,13 +29,20 @@ pub view Street() {
 }
 
 view HouseFront(household: Household) {
+  live is_open = progress.at_window?.house == household.house
+
   <Cutout art={houses.facade(household.house)}/>
   <Dusk house={household.house}/>
   <text class="door-number" x="96" y="-131">{household.house + 1}</text>
   <path class="panes" d={houses.panes()}/>
   <path d={houses.glazing_bars()} fill={paper.brown}/>
-  <g class="shutter left"><Cutout art={houses.shutter(household.house, -1.0)}/></g>
-  <g class="shutter right"><Cutout art={houses.shutter(household.house, 1.0)}/></g>
+  if @is_open { <CookAtWindow family={household.family}/> }
+  <g class="shutter left" class.open={@is_open}>
+    <Cutout art={houses.shutter(household.house, -1.0)}/>
+  </g>
+  <g class="shutter right" class.open={@is_open}>
+    <Cutout art={houses.shutter(household.house, 1.0)}/>
+  </g>
   <Cutout art={houses.window_box(household.family.garnish)}/>
 }
 

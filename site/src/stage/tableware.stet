@@ -52,7 +52,8 @@ view DishOnTable(dish: Dish, index: Size) {
       for i, place in street_plan.places_beside(at.x) key i { <Arm place={place} dish_at={at}/> }
     }
     <g
-      class="dish" role="presentation"
+      class="dish"
+      role="presentation"
       class.followed={journey.followed == index}
       on.click={journey.follow(index)}
       data-dish={index}

@@ -4,6 +4,7 @@ import ../rules/clock
 import ../story/camera { Camera }
 import ../story/passing
 import ../story/script
+import ./case_file
 import ./journey
 import ./reading
 
@@ -27,7 +28,7 @@ live aim: Camera = if journey.dish is some(dish)
     and passing.progress_at(dish, @minute) is some(progress) {
   camera.close_up(@frame, passing.position(dish, progress).x)
 } else {
-  script.camera_at(reading.position, @frame)
+  script.camera_at(reading.position, @frame, case_file.findings)
 }
 
 pub live seen_from: Camera = @gliding_from.map(from => from.toward(@aim, @glided)) else @aim

@@ -3,6 +3,9 @@
 import ../art/shapes { ease, mix }
 import ../art/street_plan { house_middle, street_length }
 import ../rules/clock
+import ../rules/households { Household }
+import ../rules/inquiry { Findings }
+import ../rules/places { House }
 import ./camera { Camera, Frame }
 
 // A scene that's `on_foot` is part of one unbroken walk. The camera comes to rest on the others.
@@ -16,10 +19,17 @@ pub table Scene  | minute: Int       | on_foot: Bool {
   discrepancy    | clock.home_time   | false
   dates_declared | clock.home_time   | false
   dates_counted  | clock.home_time   | false
-  ribbons | clock.home_time | false
-  pots | clock.home_time | false
+  first_lead     | clock.home_time   | false
+  ribbons        | clock.home_time   | false
+  pots           | clock.home_time   | false
+  second_lead    | clock.home_time   | false
   bread          | clock.home_time   | false
+  third_lead     | clock.home_time   | false
+  fourth_lead    | clock.home_time   | false
 }
+
+// Each false lead is taken up just after the exhibit that clears her.
+const lead_scenes: List<Scene> = [:first_lead, :second_lead, :third_lead, :fourth_lead]
 
 pub fn scene_at(position: F64) -> Scene {
   Scene.all[position.round().to_int_clamped(0, Scene.all.size - 1)]
@@ -36,13 +46,28 @@ pub fn minute_at(position: F64) -> F64 {
   mix(F64(from.minute), F64(to.minute), ((part - 0.15) / 0.65).clamp(0.0, 1.0))
 }
 
-pub fn camera_at(position: F64, frame: Frame) -> Camera {
+pub fn camera_at(position: F64, frame: Frame, findings: Findings) -> Camera {
   (from, to, part) = between(position)
   travelled = if from.on_foot { part } else { ease(part, 0.28, 0.72) }
-  shot(from, frame).toward(shot(to, frame), travelled)
+  shot(from, frame, findings).toward(shot(to, frame, findings), travelled)
 }
 
-fn shot(scene: Scene, frame: Frame) -> Camera {
+// Whose kitchen window is open.
+pub fn interviewed(scene: Scene, findings: Findings) -> Household? {
+  findings.false_leads[try lead_scenes.find(scene)].household
+}
+
+// The houses that have been stamped, in order. A stamp lands as its caption comes level.
+pub fn cleared_by(position: F64, findings: Findings) -> List<House> {
+  leads = lead_scenes.count(scene => position > F64(Int(scene)) - 0.12)
+  findings.false_leads[..leads].map(lead => lead.household.house)
+}
+
+fn shot(scene: Scene, frame: Frame, findings: Findings) -> Camera {
+  if interviewed(scene, findings) is some(household) {
+    return camera.close_up(frame, house_middle(household.house))
+  }
+
   match scene {
     :title => camera.stroll(frame, 250.0)
     :terms => camera.stroll(frame, house_middle(2))
@@ -51,7 +76,7 @@ fn shot(scene: Scene, frame: Frame) -> Camera {
     :sunset => camera.stroll(frame, street_length - 150.0)
     :supper => camera.close_up(frame, house_middle(9))
     :discrepancy => camera.stroll(frame, house_middle(7))
-    :dates_declared | :dates_counted | :ribbons | :pots | :bread => camera.overview(frame)
+    else => camera.overview(frame)
   }
 }
 

@@ -1,0 +1,22 @@
+// What the Inquiry has established by the point that the reader has reached.
+import ../rules/households { Household }
+import ../rules/places { House }
+import ../story/script
+import ./case_file
+import ./journey
+import ./reading
+
+// A journey goes back in time, to before anyone was suspected.
+live is_replay = journey.followed is not none
+
+pub live cleared: List<House> = if @is_replay {
+  []
+} else {
+  script.cleared_by(reading.position, case_file.findings)
+}
+
+pub live at_window: Household? = if @is_replay {
+  none
+} else {
+  script.interviewed(reading.scene, case_file.findings)
+}
