@@ -1,6 +1,7 @@
 import test_tabs { BrowserTab, css }
 import ./reader { house_behind, numbers, open_case, read_to }
 import ./rules/evening { Evening }
+import ./rules/menu { Food }
 import ./story/script { Scene }
 
 with test_tabs
@@ -10,6 +11,7 @@ fn stamped_doors(tab: BrowserTab) -> List<Int> {
 }
 
 test "each false lead is called on, shown to add up, and stamped, and none is the cook" {
+  set_time_limit(2m)
   seed = each(7, 8)
   tab = open_case(seed)
   var doors = List<Int>()
@@ -27,4 +29,59 @@ test "each false lead is called on, shown to add up, and stamped, and none is th
   expect not doors.has(Evening(seed).culprit.house + 1)
   read_to(tab, :pots)
   expect stamped_doors(tab) == doors[..1]
+}
+
+// Does what an attentive reader would, using only what the page shows, and returns the house.
+fn work_it_out(tab: BrowserTab) -> Int {
+  figures = numbers(tab, ":is(#scene-dates_counted, #scene-pots, #scene-bread) tbody tr > *")
+  var tag = ".tag"
+  for row, food in Food.all {
+    if figures[3 * row] != figures[3 * row + 1] + figures[3 * row + 2] {
+      tag += ":has([data-food={food.name}])"
+    }
+  }
+
+  read_to(tab, :invitation)
+  expect tab.count(css(tag)) == 1
+  house_behind(tab, tab.bounding_box(css(tag)))
+}
+
+test "the three tables and the line-up are enough to name the cook" {
+  set_time_limit(2m)
+  seed = each(12..24)
+  expect work_it_out(open_case(seed)) == Evening(seed).culprit.house
+}
+
+test "the reader names one of eight cooks, by button or by tag, and can change their mind" {
+  culprit = Evening(7).culprit
+  tab = open_case(7)
+  read_to(tab, :invitation)
+  choices = tab.texts(css(".choices button"))
+  expect choices.size == 8 and tab.count(css(".tag.cleared")) == 4
+
+  wrong =
+    choices.find_where(choice => not choice.contains(culprit.family.cook)) else panic("seven are")
+  tab.click(css(".choices button:nth-child({wrong + 1})"))
+  expect tab.count(css(".tag.named")) == 1
+  tab.click(css(".tag[data-house='{culprit.house}']"))
+  expect tab.is_visible("You have named {culprit.family.cook}. Read on.")
+  expect numbers(tab, ".choices [aria-pressed=true]") == [culprit.house + 1]
+
+  expect not tab.is_visible("These did not add up:")
+  tab.click("Consult the Inquiry’s notes")
+  expect tab.is_visible("These did not add up:")
+  family = culprit.family
+  expect tab.texts(css("details .specimen"))
+    == [family.dates.label, family.garnish.label, family.bread.label]
+}
+
+test "the five who buy the wrong dates are the five who are stamped" {
+  evening = Evening(7)
+  tab = open_case(7)
+  read_to(tab, :elimination)
+  doors = numbers(tab, "#scene-elimination b")
+  expect doors.size == 5 and stamped_doors(tab)[4..] == doors
+  expect doors.all(
+    door => evening.households[door - 1].family.dates != evening.culprit.family.dates
+  )
 }

@@ -96,6 +96,33 @@
   stroke-width: 1.5;
 }
 
+.string {
+  stroke: rgb(251 243 224 / 0.45);
+}
+
+.tag:not(.cleared) {
+  cursor: pointer;
+  pointer-events: auto;
+}
+
+.tag:hover .stock {
+  fill: #fff;
+}
+
+.tag.named .stock {
+  fill: #ffe9a8;
+}
+
+.tag.named .shadow {
+  stroke: #f4705c;
+  stroke-width: 8;
+  transform: none;
+}
+
+.tag.cleared .face {
+  opacity: 0.3;
+}
+
 .specimen {
   display: inline-flex;
   align-items: center;

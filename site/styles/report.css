@@ -103,6 +103,40 @@ section .caption > h2:first-child::before {
   font-size: 0.9em;
 }
 
+.choices {
+  display: grid;
+  grid-template-columns: 1fr 1fr;
+  gap: 0.35rem;
+}
+
+.choices button {
+  height: auto;
+  padding: 0.4rem 0.2rem;
+  font-size: 0.9rem;
+  white-space: normal;
+}
+
+.choices [aria-pressed="true"] {
+  background: var(--red-ink);
+  color: var(--paper);
+}
+
+.caption details {
+  font-size: 0.92em;
+}
+
+.dismissals {
+  padding: 0;
+  font-size: 0.94em;
+  list-style: none;
+}
+
+.dismissals li {
+  margin: 0;
+  padding: 0.3rem 0;
+  border-top: 1px solid #e2cba0;
+}
+
 .verdict,
 .totals b {
   color: var(--red-ink);

@@ -5,6 +5,7 @@ import ../state/case_file
 import ../state/reading
 import ../state/viewpoint
 import ../story/camera
+import ./lineup { Lineup }
 import ./plot { Plot }
 import ./ribbon_chart { Hours, Kites }
 import ./specimen { Specimen }
@@ -17,6 +18,7 @@ pub view Exhibit() {
     :dates_declared | :dates_counted => <Dates shows_home={reading.scene == :dates_counted}/>
     :ribbons | :pots => <Cooking shows_pots={reading.scene == :pots}/>
     :bread => <Bread/>
+    :invitation | :elimination => <Suspects/>
     else => {}
   }
 }
@@ -57,6 +59,12 @@ view Bread() {
     foods={Course.bread.foods()}
   >
     <Stacks plot={@sky} course={:bread} shows_home={true}/>
+  </Chart>
+}
+
+view Suspects() {
+  <Chart title="The twelve kitchens" note="And their habits." foods={Food.all}>
+    <Lineup plot={@sky}/>
   </Chart>
 }
 

@@ -33,5 +33,7 @@ view Caption(scene: Scene) {
     :bread => <evidence.Bread/>
     :third_lead => <suspects.FalseLead lead={case_file.findings.false_leads[2]}/>
     :fourth_lead => <suspects.FalseLead lead={case_file.findings.false_leads[3]}/>
+    :invitation => <suspects.Invitation/>
+    :elimination => <suspects.Elimination/>
   }
 }

@@ -3,6 +3,7 @@ import ./evening { Evening }
 import ./families { Family }
 import ./households { Household }
 import ./menu { Course, Food }
+import ./places { House }
 
 // A household is innocent because its kind of food in this course adds up.
 pub data Clearance { household: Household, course: Course }
@@ -12,6 +13,10 @@ pub data Findings {
   false_leads: List<Clearance>,
   // These are cleared after the reader has had a turn.
   others: List<Clearance>,
+}
+
+pub fn Findings.is_false_lead(self, house: House) -> Bool {
+  @false_leads.any(lead => lead.household.house == house)
 }
 
 // If none of a family's kind of food is unexplained, the unrecorded dishes weren't theirs.

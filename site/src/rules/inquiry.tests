@@ -9,6 +9,8 @@ test "every evening has four false leads, and the exhibits clear everyone but th
 
     cleared = Set.of((findings.false_leads + findings.others).map(each => each.household.house))
     expect findings.others.size == 7 and cleared.size == 11
+    expect findings.others.map(other => other.course)
+      == [Course.dates, :dates, :dates, :dates, :dates, :cooked, :cooked]
     expect not cleared.has(evening.culprit.house)
   }
 }

@@ -1,5 +1,5 @@
 // Calling at a kitchen window, and stamping the houses that have been cleared.
-import ../art/neighbours
+import ../art/neighbours { Neighbour }
 import ../art/paper
 import ../art/shapes { polygon, snip }
 import ../art/street_plan { house_left, house_middle, sill }
@@ -15,16 +15,20 @@ pub view CookAtWindow(family: Family) {
   <clipPath id="above-sill"><rect x="0" y="-400" width="480" height={400.0 + sill.y}/></clipPath>
   <g class="cook" clip-path="url(#above-sill)">
     <g transform="translate({@cook.at.x} {@cook.at.y}) scale({@cook.scale})">
-      <Cutout art={@cook.figure()}/>
-      <path d={neighbours.face(true)} fill={paper.ink}/>
-      <path d={neighbours.spectacles()} fill={paper.ink}/>
+      <Portrait cook={@cook}/>
     </g>
   </g>
 }
 
+pub view Portrait(cook: Neighbour) {
+  <Cutout art={cook.figure()}/>
+  <path d={neighbours.face(true)} fill={paper.ink}/>
+  <path d={neighbours.spectacles()} fill={paper.ink}/>
+}
+
 pub view Interview() {
   for house in progress.cleared {
-    <g transform="translate({house_middle(house)} -436) scale(3.4)"><Stamp/></g>
+    <g transform="translate({house_middle(house)} -408) scale(3.4)"><Stamp/></g>
   }
   if progress.at_window is some(household) {
     <g transform="translate({house_left(household.house) + sill.x} -312)" key={household.house}>
@@ -33,7 +37,7 @@ pub view Interview() {
   }
 }
 
-view Stamp() {
+pub view Stamp() {
   <g class="stamp">
     <rect x="-38" y="-12" width="76" height="24" rx="2"/>
     <rect class="border" x="-35.5" y="-9.5" width="71" height="19" rx="1"/>

@@ -20,3 +20,17 @@ pub live at_window: Household? = if @is_replay {
 } else {
   script.interviewed(reading.scene, case_file.findings)
 }
+
+// The reader's own answer.
+pub var named: House? = none
+
+// There's no naming someone who has already been cleared.
+pub fn name(house: House) {
+  if not case_file.findings.is_false_lead(house) { @named = house }
+}
+
+task forget_with_the_evening {
+  restart on case_file.tonight.seed
+
+  @named = none
+}

@@ -26,6 +26,8 @@ pub table Scene  | minute: Int       | on_foot: Bool {
   bread          | clock.home_time   | false
   third_lead     | clock.home_time   | false
   fourth_lead    | clock.home_time   | false
+  invitation     | clock.home_time   | false
+  elimination    | clock.home_time   | false
 }
 
 // Each false lead is taken up just after the exhibit that clears her.
@@ -60,7 +62,14 @@ pub fn interviewed(scene: Scene, findings: Findings) -> Household? {
 // The houses that have been stamped, in order. A stamp lands as its caption comes level.
 pub fn cleared_by(position: F64, findings: Findings) -> List<House> {
   leads = lead_scenes.count(scene => position > F64(Int(scene)) - 0.12)
-  findings.false_leads[..leads].map(lead => lead.household.house)
+  var houses = findings.false_leads[..leads].map(lead => lead.household.house)
+  for i, other in findings.others {
+    // Those whom the dates clear go one by one, and the rest in the scene after.
+    turn = F64(Int(Scene.elimination) + Int(other.course)) - 0.42 + 0.06 * F64(i)
+    if position > turn { houses.push(other.household.house) }
+  }
+
+  houses
 }
 
 fn shot(scene: Scene, frame: Frame, findings: Findings) -> Camera {
