@@ -85,3 +85,44 @@ test "the five who buy the wrong dates are the five who are stamped" {
     door => evening.households[door - 1].family.dates != evening.culprit.family.dates
   )
 }
+
+test "the ribbons converge on the only house without a stamp, and she says it was nothing" {
+  set_time_limit(2m)
+  evening = Evening(each(7, 8))
+  (house, cook) = (evening.culprit.house, evening.culprit.family.cook)
+  tab = open_case(evening.seed)
+  read_to(tab, :loose_ends)
+  expect stamped_doors(tab).size == 11 and not stamped_doors(tab).has(house + 1)
+
+  window = tab.bounding_boxes(css(".shutter.right"))[house]
+  ends = tab.bounding_boxes(css(".loose-end .ribbon"))
+  expect ends.size == 15
+  for end in ends {
+    expect end.overlaps(window) and (end.y + end.height - window.y - window.height).abs() < 3.0
+  }
+
+  read_to(tab, :finding)
+  expect tab.has_text(css("#scene-finding h2"), cook)
+  expect house_behind(tab, tab.bounding_box(css(".cook"))) == house
+  expect tab.texts(css(".speech")) == ["It was nothing, really."]
+
+  tab.click("Follow a dish")
+  tab.click(css(".register tbody tr:nth-child(40) button"))
+  expect tab.has_text(css("#journey .origin"), "from {cook}’s window")
+}
+
+test "the finding tells the reader whether they were right" {
+  evening = Evening(7)
+  verdict = css("#scene-finding .aside")
+  tab = open_case(7)
+  expect tab.has_text(verdict, "You declined to inform on a neighbour.")
+
+  read_to(tab, :invitation)
+  innocent = evening.households[numbers(tab, "#scene-loose_ends b")[0] - 1]
+  tab.click(css(".tag[data-house='{innocent.house}']"))
+  expect tab.has_text(verdict, "You named {innocent.family.cook}, but")
+  expect tab.has_text(verdict, innocent.family.garnish.label)
+
+  tab.click(css(".tag[data-house='{evening.culprit.house}']"))
+  expect tab.has_text(verdict, "You named her correctly.")
+}

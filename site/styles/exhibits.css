@@ -91,9 +91,18 @@
   opacity: 0.22;
 }
 
+.traced .kite > :is(.ribbon, .shadow, .knot) {
+  fill-opacity: 0.3;
+  stroke-opacity: 0.3;
+}
+
 .kite:hover .ribbon {
   stroke: var(--paper);
   stroke-width: 1.5;
+}
+
+.beacon {
+  fill: rgb(255 216 115 / 0.24);
 }
 
 .string {

@@ -14,6 +14,11 @@
   height: 100%;
 }
 
+/* Only the dishes take a tap, even where a ribbon or a shadow lies over one. */
+#tableware {
+  pointer-events: none;
+}
+
 /* The wide, fainter stroke softens the shadow's edge. */
 .shadow {
   fill: rgb(30 14 40 / 0.22);
@@ -134,6 +139,18 @@
   scale: -0.7 1;
 }
 
+.offstage {
+  fill: rgb(18 12 48 / 0.45);
+}
+
+.steam {
+  fill: none;
+  stroke: #fff;
+  stroke-opacity: 0.75;
+  stroke-width: 4;
+  stroke-linecap: round;
+}
+
 .stamp,
 .speech {
   text-anchor: middle;
@@ -169,12 +186,42 @@
     animation: thump 0.2s ease-in backwards;
   }
 
+  .offstage {
+    animation: appear 0.8s 0.2s backwards;
+  }
+
+  .steam {
+    animation: waft 2.7s linear infinite;
+  }
+
   .speech {
     animation: pile-up 0.25s 0.9s backwards;
   }
 
   .tubs {
     animation: pile-up 0.6s ease-out;
+  }
+}
+
+@keyframes appear {
+  from {
+    fill-opacity: 0;
+  }
+}
+
+@keyframes waft {
+  from {
+    stroke-opacity: 0;
+    translate: 0 10px;
+  }
+
+  40% {
+    stroke-opacity: 0.8;
+  }
+
+  to {
+    stroke-opacity: 0;
+    translate: 0 -20px;
   }
 }
 

@@ -8,8 +8,10 @@ const declared_colors: List<Literal> = [
 ]
 
 // Gold is kept for the dishes that nobody declared.
+const golds: List<Literal> = [paper.lamplight, "#f9c95c", "#f2b044"]
+
 pub fn color(dish: Dish) -> Literal {
-  house = dish.declared_by else return paper.lamplight
+  house = dish.declared_by else return golds[dish.amount % golds.size]
   declared_colors[house % declared_colors.size]
 }
 

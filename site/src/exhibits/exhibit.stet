@@ -7,7 +7,7 @@ import ../state/viewpoint
 import ../story/camera
 import ./lineup { Lineup }
 import ./plot { Plot }
-import ./ribbon_chart { Hours, Kites }
+import ./ribbon_chart { Hours, Kites, LooseEnds }
 import ./specimen { Specimen }
 import ./stacks { Stacks }
 
@@ -19,6 +19,7 @@ pub view Exhibit() {
     :ribbons | :pots => <Cooking shows_pots={reading.scene == :pots}/>
     :bread => <Bread/>
     :invitation | :elimination => <Suspects/>
+    :loose_ends => <Convergence/>
     else => {}
   }
 }
@@ -65,6 +66,14 @@ view Bread() {
 view Suspects() {
   <Chart title="The twelve kitchens" note="And their habits." foods={Food.all}>
     <Lineup plot={@sky}/>
+  </Chart>
+}
+
+view Convergence() {
+  <Chart title="Exhibit B, continued" note="Every unrecorded dish, traced back.">
+    <Hours plot={@sky}/>
+    <g class="traced"><Kites plot={@sky} is_shown={dish => dish.is_unrecorded()}/></g>
+    <LooseEnds plot={@sky}/>
   </Chart>
 }
 

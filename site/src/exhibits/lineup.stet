@@ -2,7 +2,7 @@
 import ../art/food
 import ../art/neighbours
 import ../art/paper
-import ../art/shapes { ogee }
+import ../art/shapes { arch }
 import ../rules/households { Household }
 import ../rules/menu { Course }
 import ../stage/cutout { Cutout }
@@ -40,8 +40,8 @@ pub view Lineup(plot: Plot) {
 
 view Tag(household: Household, shows_name: Bool) {
   <g class="face">
-    <path class="shadow" d={ogee(0.0, 0.0, 29.5, tag_height)}/>
-    <path class="stock" d={ogee(0.0, 0.0, 29.5, tag_height)}/>
+    <path class="shadow" d={arch(0.0, 0.0, 29.5, tag_height)}/>
+    <path class="stock" d={arch(0.0, 0.0, 29.5, tag_height)}/>
     <g transform="translate(0 -222)"><Portrait cook={neighbours.cook(household.family)}/></g>
     <rect class="stock" x="-29" y="-180" width="58" height="50"/>
     if shows_name {

@@ -2,6 +2,7 @@
 import ../art/food
 import ../art/ribbons
 import ../art/shapes { Point, ease, mix }
+import ../art/street_plan
 import ../rules/clock
 import ../rules/dishes { Dish }
 import ../rules/places { house_count }
@@ -82,4 +83,25 @@ view Ribbon(plot: Plot, line: [Point]) {
 
   <path class="shadow" d={outline}/>
   <path class="ribbon" d={outline}/>
+}
+
+// The loose ends are pulled, and all lead to the same place.
+pub view LooseEnds(plot: Plot) {
+  live pull = unfurling(3600.0)
+  live kitchen = case_file.tonight.culprit.house
+  live window = plot.place(street_plan.sill_of(@kitchen))
+
+  for ring in 1..=3 {
+    <circle
+      class="beacon"
+      cx={@window.x}
+      cy={@window.y}
+      r={plot.column_width() * 0.28 * F64(ring) * ease(@pull.part, 0.8, 1.0)}
+    />
+  }
+  for index, dish in case_file.tonight.dishes if dish.is_unrecorded() key index {
+    line = routes.way_back(plot, dish, @kitchen)
+    length = (F64(line.size) * @pull.part).to_int_clamped(0, line.size)
+    <g class="loose-end" fill={ribbons.color(dish)}><Ribbon plot={plot} line={line[..length]}/></g>
+  }
 }

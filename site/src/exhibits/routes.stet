@@ -1,8 +1,9 @@
 // Where the ribbons go on the chart. Across is a place at the table, and up is the time.
 import ../art/shapes { Point, mix }
-import ../art/street_plan { spot }
+import ../art/street_plan { sill_of, spot }
 import ../rules/clock
 import ../rules/dishes { Dish, Stop }
+import ../rules/places { House }
 import ./plot { Plot }
 
 const points_per_leg = 12
@@ -33,4 +34,11 @@ pub fn route(plot: Plot, dish: Dish) -> List<Point> {
 // How strongly the line is moving sideways as it passes a knot.
 fn drift(knots: [Point], i: Size) -> F64 {
   if i == 0 or i == knots.size - 1 { 0.0 } else { (knots[i + 1].x - knots[i - 1].x) / 6.0 }
+}
+
+// The missing start of an unrecorded dish's ribbon, from its first knot back to a window.
+pub fn way_back(plot: Plot, dish: Dish, kitchen: House) -> List<Point> {
+  (from, to) = (knot(plot, dish.first_stop()), plot.place(sill_of(kitchen)))
+  leaving = Point { x: from.x, y: mix(from.y, to.y, 0.4) }
+  shapes.curve(from, leaving, Point { x: to.x, y: mix(from.y, to.y, 0.2) }, to, 40)
 }

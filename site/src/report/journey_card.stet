@@ -5,6 +5,7 @@ import ../rules/dishes { Dish }
 import ../rules/places { door }
 import ../state/case_file
 import ../state/journey
+import ../state/progress
 import ../state/viewpoint
 import ./wording { dish_title, listed }
 
@@ -61,8 +62,12 @@ pub view JourneyCard(dish: Dish) {
 
 fn origin(dish: Dish) -> Text {
   contents = "{dish.food.course.counted(dish.amount)} ({dish.food.label})"
-  house = dish.declared_by else return "{contents}, handed in by a child who did not stay."
-  "{contents}, declared by {door(house)}."
+  match dish.declared_by {
+    some(house) => "{contents}, declared by {door(house)}."
+    none if progress.is_solved =>
+      "{contents}, from {case_file.tonight.culprit.family.cook}’s window."
+    none => "{contents}, handed in by a child who did not stay."
+  }
 }
 
 fn remark(dish: Dish, index: Size) -> Text {

@@ -1,6 +1,7 @@
 // The report, which has one caption for each scene.
 import ../state/case_file
 import ../story/script { Scene }
+import ./conclusions
 import ./evidence
 import ./opening
 import ./suspects
@@ -35,5 +36,7 @@ view Caption(scene: Scene) {
     :fourth_lead => <suspects.FalseLead lead={case_file.findings.false_leads[3]}/>
     :invitation => <suspects.Invitation/>
     :elimination => <suspects.Elimination/>
+    :loose_ends => <suspects.LooseEnds/>
+    :finding => <conclusions.Finding/>
   }
 }

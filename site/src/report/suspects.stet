@@ -75,6 +75,13 @@ pub view Elimination() {
   <p>"Three remain. None of them is making eye contact, and all are offering tea."</p>
 }
 
+pub view LooseEnds() {
+  <h2>"Loose ends"</h2>
+  <p>"Two of the three grow the wrong garnish."</p>
+  <Dismissals course={:cooked}/>
+  <p>"The Inquiry gathers up every ribbon that begins in mid-air, and pulls."</p>
+}
+
 view Dismissals(course: Course) {
   <ul class="dismissals">
     for other in case_file.findings.others if other.course == course key other.household.house {

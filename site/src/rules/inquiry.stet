@@ -13,6 +13,8 @@ pub data Findings {
   false_leads: List<Clearance>,
   // These are cleared after the reader has had a turn.
   others: List<Clearance>,
+  // This is whoever is left.
+  cook: Household,
 }
 
 pub fn Findings.is_false_lead(self, house: House) -> Bool {
@@ -40,15 +42,17 @@ pub proof fn only_the_cook_has_no_alibi(evening: Evening, cook: Family, suspect:
 
 // Lists the innocent in the order of the exhibits that clear them.
 pub fn investigate(evening: Evening) -> Findings {
-  var findings = Findings { false_leads: [], others: [] }
+  var false_leads = List<Clearance>(), others = List<Clearance>()
   for course in Course.all {
     for household in evening.households {
       if alibi(evening, household.family) != course { continue }
       alibis = Course.all.count(each => is_cleared_by(evening, household.family, each))
-      edit list = if alibis == 1 { findings.false_leads } else { findings.others }
+      edit list = if alibis == 1 { false_leads } else { others }
       list.push(Clearance { household, course })
     }
   }
 
-  findings
+  cook = evening.households.first_where(household => alibi(evening, household.family) is none)
+    else panic("the secret cook's food never adds up")
+  Findings { false_leads, others, cook }
 }

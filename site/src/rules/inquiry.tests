@@ -11,6 +11,7 @@ test "every evening has four false leads, and the exhibits clear everyone but th
     expect findings.others.size == 7 and cleared.size == 11
     expect findings.others.map(other => other.course)
       == [Course.dates, :dates, :dates, :dates, :dates, :cooked, :cooked]
+    expect findings.cook == evening.culprit
     expect not cleared.has(evening.culprit.house)
   }
 }

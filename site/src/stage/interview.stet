@@ -4,9 +4,12 @@ import ../art/paper
 import ../art/shapes { polygon, snip }
 import ../art/street_plan { house_left, house_middle, sill }
 import ../rules/families { Family }
+import ../rules/places { House }
+import ../state/case_file
 import ../state/progress
 import ../story/dossiers { dossier }
 import ./cutout { Cutout }
+import ./secret_kitchen { SecretKitchen }
 
 // This is drawn in her house's own coordinates, behind its shutters.
 pub view CookAtWindow(family: Family) {
@@ -31,10 +34,22 @@ pub view Interview() {
     <g transform="translate({house_middle(house)} -408) scale(3.4)"><Stamp/></g>
   }
   if progress.at_window is some(household) {
+    is_culprit = household == case_file.tonight.culprit
+    <path class="offstage" d={offstage(household.house)}/>
+    if is_culprit { <SecretKitchen/> }
     <g transform="translate({house_left(household.house) + sill.x} -312)" key={household.house}>
-      <Speech words={dossier(household.family).statement}/>
+      <Speech
+        words={
+          if is_culprit { "It was nothing, really." } else { dossier(household.family).statement }
+        }
+      />
     </g>
   }
+}
+
+// The rest of the street is dimmed during an interview.
+fn offstage(house: House) -> Text {
+  shapes.ring(house_left(house) + sill.x - 50.0, -170.0, 20000.0, 350.0)
 }
 
 pub view Stamp() {

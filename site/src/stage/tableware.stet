@@ -10,9 +10,11 @@ import ../rules/menu { Course }
 import ../rules/places { House, Place, house_count }
 import ../state/case_file
 import ../state/journey
+import ../state/progress
 import ../state/viewpoint
 import ../story/passing
 import ./cutout { Cutout }
+import ./secret_kitchen { WayOut }
 
 const items_per_tub = 7
 
@@ -21,6 +23,7 @@ live ribbon_opacity = 1.0 - ease(viewpoint.minute, F64(clock.last_call), F64(clo
 
 pub view Tableware() {
   if journey.dish is some(followed) {
+    if followed.is_unrecorded() and progress.is_solved { <WayOut dish={followed}/> }
     <Trail dish={followed} length={F64(followed.stops.size)}/>
   } else if @is_packing {
     for house in 0..house_count { <Tubs house={house}/> }
@@ -35,8 +38,8 @@ pub view Tableware() {
 }
 
 view Trail(dish: Dish, length: F64) {
-  live progress = passing.progress_at(dish, viewpoint.minute) else 0.0
-  live outline = ribbons.along(passing.trail(dish, @progress, length), 16.0, edge_on: 0.8)
+  live travelled = passing.progress_at(dish, viewpoint.minute) else 0.0
+  live outline = ribbons.along(passing.trail(dish, @travelled, length), 16.0, edge_on: 0.8)
 
   <path class="trail" d={@outline} fill={ribbons.color(dish)}/>
 }
@@ -44,7 +47,7 @@ view Trail(dish: Dish, length: F64) {
 // Dishes are for the pointer. The register is the keyboard's way to the same journeys.
 view DishOnTable(dish: Dish, index: Size) {
   live at =
-    passing.progress_at(dish, viewpoint.minute).map(progress => passing.position(dish, progress))
+    passing.progress_at(dish, viewpoint.minute).map(travelled => passing.position(dish, travelled))
   live art = food.dish(dish.recipe, dish.food)
 
   if @at is some(at) {

@@ -1,7 +1,7 @@
 // What the Inquiry has established by the point that the reader has reached.
 import ../rules/households { Household }
 import ../rules/places { House }
-import ../story/script
+import ../story/script { Scene }
 import ./case_file
 import ./journey
 import ./reading
@@ -20,6 +20,8 @@ pub live at_window: Household? = if @is_replay {
 } else {
   script.interviewed(reading.scene, case_file.findings)
 }
+
+pub live is_solved = Int(reading.scene) >= Int(Scene.loose_ends)
 
 // The reader's own answer.
 pub var named: House? = none

@@ -27,7 +27,7 @@ pub fn close_up(frame: Frame, x: F64) -> Camera {
 }
 
 pub fn at_window(frame: Frame, x: F64) -> Camera {
-  Camera { x, floor: 150.0, pixel: fit(frame, 400.0, 520.0) }
+  Camera { x, floor: 135.0, pixel: fit(frame, 400.0, 560.0) }
 }
 
 // Shows the whole street along the foot of the stage, which leaves the sky for a chart.

@@ -1,7 +1,7 @@
 // The scenes in order, and how the camera and the clock move between them. A position counts
 // scenes, so 2.0 is the middle of the third one and 2.5 is where it gives way to the fourth.
 import ../art/shapes { ease, mix }
-import ../art/street_plan { house_middle, street_length }
+import ../art/street_plan { house_middle, sill_of, street_length }
 import ../rules/clock
 import ../rules/households { Household }
 import ../rules/inquiry { Findings }
@@ -28,6 +28,8 @@ pub table Scene  | minute: Int       | on_foot: Bool {
   fourth_lead    | clock.home_time   | false
   invitation     | clock.home_time   | false
   elimination    | clock.home_time   | false
+  loose_ends     | clock.home_time   | false
+  finding        | clock.home_time   | false
 }
 
 // Each false lead is taken up just after the exhibit that clears her.
@@ -56,6 +58,7 @@ pub fn camera_at(position: F64, frame: Frame, findings: Findings) -> Camera {
 
 // Whose kitchen window is open.
 pub fn interviewed(scene: Scene, findings: Findings) -> Household? {
+  if scene == :finding { return findings.cook }
   findings.false_leads[try lead_scenes.find(scene)].household
 }
 
@@ -74,6 +77,7 @@ pub fn cleared_by(position: F64, findings: Findings) -> List<House> {
 
 fn shot(scene: Scene, frame: Frame, findings: Findings) -> Camera {
   if interviewed(scene, findings) is some(household) {
+    if scene == :finding { return camera.at_window(frame, sill_of(household.house).x) }
     return camera.close_up(frame, house_middle(household.house))
   }
 

@@ -1,0 +1,42 @@
+// The captions from the reveal onward.
+import ../exhibits/specimen { Specimen }
+import ../rules/inquiry
+import ../rules/menu { Course }
+import ../state/case_file
+import ../state/progress
+import ./suspects { Habits }
+import ./wording { cook_of, listed }
+
+pub view Finding() {
+  live evening = case_file.tonight
+  live amounts =
+    Course.all.map(course => course.counted(@evening.course_account(course).unrecorded))
+
+  <h2>{cook_of(@evening.culprit)}</h2>
+  <Habits family={@evening.culprit.family}/>
+  <p>
+    "Through this window, all evening, came "
+    <b>
+      "{@evening.unrecorded_count(:dates)} plates, {@evening.unrecorded_count(:cooked)} pots and "
+      "{@evening.unrecorded_count(:bread)} baskets"
+    </b>
+    ", holding " <b>{listed(@amounts)}</b>
+    ". She had cooked for all three hundred, in case nobody else brought anything."
+  </p>
+  <p>"She says it was nothing, really."</p>
+  <p class="aside"><ReadersAnswer/></p>
+}
+
+view ReadersAnswer() {
+  if progress.named is some(house) {
+    family = case_file.tonight.households[house].family
+    if inquiry.alibi(case_file.tonight, family) is some(course) {
+      "You named {family.cook}, but the figures for " <Specimen kind={family.food(course)}/>
+      " add up. She is flattered, and has sent you a plate."
+    } else {
+      "You named her correctly. The Inquiry commends you, and she has sent you a plate."
+    }
+  } else {
+    "You declined to inform on a neighbour. She has sent you a plate."
+  }
+}
