@@ -1,4 +1,4 @@
-import test_tabs { css }
+import test_tabs { css, wait }
 import ./reader { house_behind, numbers, open_case, read_to }
 import ./rules/evening { Evening }
 import ./rules/menu { Course, Food }
@@ -91,4 +91,55 @@ test "an unrecorded pot's journey doesn't give away the cook" {
   tab.click(css(".kite[data-dish='{pot}'] .tip"))
   expect tab.texts(css("#journey h2")) == ["An unrecorded pot"]
   expect not tab.has_text(css("#journey"), evening.culprit.family.cook)
+}
+
+// What was declared, what came through the window, what was eaten and what went home.
+fn course_line(evening: Evening, course: Course) -> List<Int> {
+  lines = course.foods().map(food => tally_line(evening, food))
+  secret = evening.dishes.filter(dish => dish.food.course == course and dish.declared_by is none)
+  [
+    lines.sum(line => line[0]),
+    secret.sum(dish => dish.amount),
+    lines.sum(line => line[1]),
+    lines.sum(line => line[2]),
+  ]
+}
+
+test "the scales hang crooked until the window is counted, and then balance exactly" {
+  set_time_limit(2m)
+  tab = open_case(7, is_still: false)
+  tab.set_frame_rate(10)
+  read_to(tab, :accounts)
+  wait(200ms)
+  at_first = tab.bounding_boxes(css(".pan"))
+  expect at_first[0].y < at_first[1].y - 20.0
+
+  wait(4s)
+  for course in Course.all {
+    line = course_line(Evening(7), course)
+    total = line[0] + line[1]
+    scales = ".balance[data-course={course.name}]"
+    expect numbers(tab, "{scales} text") == [line[0], line[1], total, line[2], line[3], total]
+
+    pans = tab.bounding_boxes(css("{scales} .pan"))
+    expect pans[0].y == pans[1].y
+    weights = tab.bounding_boxes(css("{scales} rect"))
+    for i, weight in weights {
+      expect (weight.height / weights[0].height - F64(line[i]) / F64(line[0])).abs() < 0.001
+    }
+  }
+}
+
+test "the captions quote the evening's own totals" {
+  lines = Course.all.map(course => course_line(Evening(7), course))
+  tab = open_case(7)
+  expect numbers(tab, "#scene-declarations b") == lines.map(line => line[0])
+  expect numbers(tab, ":is(#scene-waiting, #scene-sunset) b") == [0, 300]
+  expect numbers(tab, "#scene-dates_declared b") == [lines[0][0], lines[0][2]]
+  expect numbers(tab, "#scene-pots tbody tr > *")
+    == tally_line(Evening(7), :mint) + tally_line(Evening(7), :chilli)
+  expect numbers(tab, "#scene-bread b") == [lines[2][1]]
+  expect numbers(tab, "#scene-finding b") == [4, 8, 3, lines[0][1], lines[1][1], lines[2][1]]
+  expect numbers(tab, "#scene-accounts li") == lines.flat_map(line => line)
+  expect tab.texts(css(".remainder b")) == ["0 dates, 0 helpings and 0 loaves"]
 }

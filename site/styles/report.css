@@ -125,16 +125,20 @@ section .caption > h2:first-child::before {
   font-size: 0.92em;
 }
 
-.dismissals {
+.lines {
   padding: 0;
   font-size: 0.94em;
   list-style: none;
 }
 
-.dismissals li {
+.lines li {
   margin: 0;
   padding: 0.3rem 0;
   border-top: 1px solid #e2cba0;
+}
+
+.unbroken {
+  white-space: nowrap;
 }
 
 .verdict,

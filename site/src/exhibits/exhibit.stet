@@ -5,6 +5,7 @@ import ../state/case_file
 import ../state/reading
 import ../state/viewpoint
 import ../story/camera
+import ./balances { Balances }
 import ./lineup { Lineup }
 import ./plot { Plot }
 import ./ribbon_chart { Hours, Kites, LooseEnds }
@@ -20,6 +21,7 @@ pub view Exhibit() {
     :bread => <Bread/>
     :invitation | :elimination => <Suspects/>
     :loose_ends => <Convergence/>
+    :accounts => <Accounts/>
     else => {}
   }
 }
@@ -74,6 +76,12 @@ view Convergence() {
     <Hours plot={@sky}/>
     <g class="traced"><Kites plot={@sky} is_shown={dish => dish.is_unrecorded()}/></g>
     <LooseEnds plot={@sky}/>
+  </Chart>
+}
+
+view Accounts() {
+  <Chart title="The final accounts" note="What came to the table, weighed against what left it.">
+    <Balances plot={@sky}/>
   </Chart>
 }
 

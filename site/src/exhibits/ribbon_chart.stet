@@ -9,22 +9,9 @@ import ../rules/places { house_count }
 import ../stage/cutout { Cutout }
 import ../state/case_file
 import ../state/journey
-import ../state/reading
+import ./entrance { unfurling }
 import ./plot { Plot }
 import ./routes
-
-// Goes from 0 to 1 once its view has appeared.
-helper unfurling(milliseconds: F64) {
-  pub var part = if reading.prefers_stillness { 1.0 } else { 0.0 }
-
-  task unfurl {
-    began = await Window.next_frame()
-    while @part < 1.0 {
-      now = await Window.next_frame()
-      @part = ease(now - began, 0.0, milliseconds)
-    }
-  }
-}
 
 pub view Hours(plot: Plot) {
   left = plot.column(0) - plot.column_width() * 1.15

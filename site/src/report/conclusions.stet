@@ -40,3 +40,28 @@ view ReadersAnswer() {
     "You declined to inform on a neighbour. She has sent you a plate."
   }
 }
+
+pub view Accounts() {
+  live unexplained = Course.all.map(course => {
+    account = case_file.tonight.course_account(course)
+    course.counted(account.surplus() - account.unrecorded)
+  })
+
+  <h2>"The books balance"</h2>
+  <p>
+    "At her request, the contents of the window have been entered in the accounts as “nothing”."
+  </p>
+  <ul class="lines">
+    for course in Course.all {
+      account = case_file.tonight.course_account(course)
+      <li>
+        "{course.counted(account.declared)} + "
+        <b class="verdict">"nothing ({account.unrecorded})"</b> " "
+        <span class="unbroken">
+          "= {account.eaten} eaten + {account.carried_home} carried home"
+        </span>
+      </li>
+    }
+  </ul>
+  <p class="remainder">"Still unexplained: " <b>{listed(@unexplained)}</b> "."</p>
+}

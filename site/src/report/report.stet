@@ -38,5 +38,6 @@ view Caption(scene: Scene) {
     :elimination => <suspects.Elimination/>
     :loose_ends => <suspects.LooseEnds/>
     :finding => <conclusions.Finding/>
+    :accounts => <conclusions.Accounts/>
   }
 }

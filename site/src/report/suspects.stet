@@ -83,7 +83,7 @@ pub view LooseEnds() {
 }
 
 view Dismissals(course: Course) {
-  <ul class="dismissals">
+  <ul class="lines">
     for other in case_file.findings.others if other.course == course key other.household.house {
       <li><b>"{cook_of(other.household)},"</b> " {dossier(other.household.family).dismissal}"</li>
     }

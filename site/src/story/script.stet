@@ -30,6 +30,7 @@ pub table Scene  | minute: Int       | on_foot: Bool {
   elimination    | clock.home_time   | false
   loose_ends     | clock.home_time   | false
   finding        | clock.home_time   | false
+  accounts       | clock.home_time   | false
 }
 
 // Each false lead is taken up just after the exhibit that clears her.
