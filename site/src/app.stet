@@ -3,6 +3,7 @@ import ./report/register { RegisterButton }
 import ./report/report { Report }
 import ./stage/clock_tag { ClockTag }
 import ./stage/stage { Stage }
+import ./state/case_file
 import ./state/journey
 
 view Page() {
@@ -13,7 +14,7 @@ view Page() {
   >
     <div id="tags"><ClockTag/><RegisterButton/></div>
     if journey.dish is some(dish) { <JourneyCard dish={dish} key={journey.followed}/> }
-    <Report/>
+    <Report key={case_file.tonight.seed}/>
     <Stage/>
   </main>
 }

@@ -1,4 +1,4 @@
-import test_tabs { css, open_tab, role }
+import test_tabs { css, open_tab, role, wait }
 import ./reader { open_case, read_to }
 import ./rules/evening { Evening }
 import ./rules/menu { Course }
@@ -45,7 +45,7 @@ test "the discrepancy sets what was brought against what was packed" {
 test "an address with no such case says so, and opens the usual one" {
   tab = open_tab("/?seed={each("0", "10000", "soup")}")
   expect tab.has_text(role(:alert), "There is no such case.")
-  expect tab.has_text(css("#scene-title .kicker"), "1448")
+  expect tab.has_text(css("#scene-title .kicker"), "1446")
 }
 
 test "the table starts with the 36 declared dishes, and ends with 15 more" {
@@ -53,4 +53,38 @@ test "the table starts with the 36 declared dishes, and ends with 15 more" {
   expect tab.count(css("#tableware .dish")) == 36
   read_to(tab, :discrepancy)
   expect tab.count(css("#tableware .dish")) == 51
+}
+
+test "the next case starts from the top, with another cook and no answer given" {
+  tab = open_case(7)
+  read_to(tab, :invitation)
+  tab.click(css(".choices button:first-child"))
+  tab.click("Consult the Inquiry’s notes")
+  first_cook = tab.texts(css("#scene-finding h2"))
+
+  read_to(tab, :recommendations)
+  tab.click("Open the case")
+  wait(100ms)
+  expect tab.address() == "/?seed=8" and tab.has_text(css("#clock"), "17:30")
+  expect tab.has_text(css("#scene-finding h2"), Evening(8).culprit.family.cook)
+  expect tab.count(css("[aria-pressed=true]")) == 0 and tab.count(css("details[open]")) == 0
+  expect tab.value("Case number") == "9"
+
+  tab.back()
+  expect tab.texts(css("#scene-finding h2")) == first_cook
+}
+
+test "a case can be opened by its number, if there is one" {
+  tab = open_case(9999)
+  read_to(tab, :recommendations)
+  expect tab.value("Case number") == "1"
+  for mistake in ["", "0", "10000", "soup"] {
+    tab.type("Case number", mistake)
+    tab.press("enter")
+    expect tab.address() == "/?seed=9999"
+  }
+
+  tab.type("Case number", "42")
+  tab.press("enter")
+  expect tab.address() == "/?seed=42"
 }

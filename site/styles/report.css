@@ -137,6 +137,13 @@ section .caption > h2:first-child::before {
   border-top: 1px solid #e2cba0;
 }
 
+.next-case {
+  display: grid;
+  grid-template-columns: minmax(0, 1fr) auto;
+  align-items: end;
+  gap: 0.6rem;
+}
+
 .unbroken {
   white-space: nowrap;
 }

@@ -2,6 +2,7 @@
 import ../exhibits/specimen { Specimen }
 import ../rules/inquiry
 import ../rules/menu { Course }
+import ../rules/seeds { Seed }
 import ../state/case_file
 import ../state/progress
 import ./suspects { Habits }
@@ -64,4 +65,22 @@ pub view Accounts() {
     }
   </ul>
   <p class="remainder">"Still unexplained: " <b>{listed(@unexplained)}</b> "."</p>
+}
+
+pub view Recommendations() {
+  var wanted: Seed? = seeds.next_seed(case_file.tonight.seed)
+
+  <h2>"Recommendations"</h2>
+  <p>
+    "That {case_file.tonight.culprit.family.cook} be thanked, over her objections, and that her "
+    "{case_file.tonight.unrecorded_count(:cooked)} pots be returned."
+  </p>
+  <p>"It is not the custom to return a pot empty. A further inquiry is expected."</p>
+  <form class="next-case" on.submit={if @wanted is some(seed) { case_file.open(seed) }}>
+    <label>"Case number" <input inputmode="numeric" value={edit @wanted}/></label>
+    <button class="primary" disabled={@wanted is none}>"Open the case"</button>
+  </form>
+  <p class="aside">
+    "There are 9,999 evenings on file, and the next one has a different cook. Ramadan kareem."
+  </p>
 }

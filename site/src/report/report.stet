@@ -39,5 +39,6 @@ view Caption(scene: Scene) {
     :loose_ends => <suspects.LooseEnds/>
     :finding => <conclusions.Finding/>
     :accounts => <conclusions.Accounts/>
+    :recommendations => <conclusions.Recommendations/>
   }
 }

@@ -11,6 +11,7 @@ pub view Backdrop() {
   <Sky/>
   <Stars/>
   <Sun/>
+  <Moon/>
   <Layer pace={0.12}><Clouds/></Layer>
   <Layer pace={0.2}>
     <Scenery sheet={:far_hills} outline={landscape.hills(landscape.horizon, 28.0)}/>
@@ -64,6 +65,21 @@ view Sun() {
     <circle id="sun" r={sun_radius} fill="#f9a63a"/>
     <circle r={sun_radius * 0.8} fill="#ffd463"/>
   </g>
+}
+
+view Moon() {
+  live x = viewpoint.frame.left + viewpoint.frame.clear_width() * 0.8
+  live y = viewpoint.seen_from.project(viewpoint.frame, Point { x: 0.0, y: -690.0 }).y
+
+  // It leaves the sky to the charts when the camera pulls back.
+  live nearness = 1.0 - shapes.ease(@y / viewpoint.frame.height, 0.4, 0.6)
+
+  <path
+    d="M-12 -38A40 40 0 1 1 -34 21A33 33 0 0 0 -12 -38Z"
+    fill="#fbf0d9"
+    transform="translate({@x} {@y}) scale({1.0 / viewpoint.seen_from.pixel})"
+    fill-opacity={daylight.darkness(viewpoint.minute) * @nearness}
+  />
 }
 
 view Stars() {

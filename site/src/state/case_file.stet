@@ -3,8 +3,9 @@ import router
 import ../rules/evening { Evening }
 import ../rules/inquiry
 import ../rules/seeds { Seed }
+import ./reading
 
-const usual_seed = 1448
+const usual_seed = 1446
 
 live asked_for: Seed? = read_seed(router.query("seed") else "{usual_seed}")
 
@@ -13,3 +14,9 @@ pub live tonight = Evening(@asked_for else usual_seed)
 pub live findings = inquiry.investigate(@tonight)
 
 fn read_seed(text: Str) -> Seed? { Seed.of(try text.to_int()) }
+
+// The report starts again from its title, so that the new answer isn't given away.
+pub fn open(seed: Seed) {
+  router.push("?seed={seed}")
+  reading.start_over()
+}

@@ -19,6 +19,12 @@ task keep_place {
   }
 }
 
+// This doesn't wait to hear the scroll, or the old scene would be drawn for one more frame.
+pub fn start_over() {
+  @scrolled_to = 0.0
+  Window.scroll("html", 0, 0)
+}
+
 fn measure() {
   stage = page.rect("#stage") else return
   report = page.rect("#report") else return

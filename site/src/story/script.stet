@@ -9,28 +9,29 @@ import ../rules/places { House }
 import ./camera { Camera, Frame }
 
 // A scene that's `on_foot` is part of one unbroken walk. The camera comes to rest on the others.
-pub table Scene  | minute: Int       | on_foot: Bool {
-  title          | clock.table_laid  | true
-  terms          | clock.sunset - 52 | true
-  declarations   | clock.sunset - 28 | true
-  waiting        | clock.sunset - 6  | true
-  sunset         | clock.sunset      | true
-  supper         | clock.supper + 40 | true
-  discrepancy    | clock.home_time   | false
-  dates_declared | clock.home_time   | false
-  dates_counted  | clock.home_time   | false
-  first_lead     | clock.home_time   | false
-  ribbons        | clock.home_time   | false
-  pots           | clock.home_time   | false
-  second_lead    | clock.home_time   | false
-  bread          | clock.home_time   | false
-  third_lead     | clock.home_time   | false
-  fourth_lead    | clock.home_time   | false
-  invitation     | clock.home_time   | false
-  elimination    | clock.home_time   | false
-  loose_ends     | clock.home_time   | false
-  finding        | clock.home_time   | false
-  accounts       | clock.home_time   | false
+pub table Scene   | minute: Int       | on_foot: Bool {
+  title           | clock.table_laid  | true
+  terms           | clock.sunset - 52 | true
+  declarations    | clock.sunset - 28 | true
+  waiting         | clock.sunset - 6  | true
+  sunset          | clock.sunset      | true
+  supper          | clock.supper + 40 | true
+  discrepancy     | clock.home_time   | false
+  dates_declared  | clock.home_time   | false
+  dates_counted   | clock.home_time   | false
+  first_lead      | clock.home_time   | false
+  ribbons         | clock.home_time   | false
+  pots            | clock.home_time   | false
+  second_lead     | clock.home_time   | false
+  bread           | clock.home_time   | false
+  third_lead      | clock.home_time   | false
+  fourth_lead     | clock.home_time   | false
+  invitation      | clock.home_time   | false
+  elimination     | clock.home_time   | false
+  loose_ends      | clock.home_time   | false
+  finding         | clock.home_time   | false
+  accounts        | clock.home_time   | false
+  recommendations | clock.home_time   | false
 }
 
 // Each false lead is taken up just after the exhibit that clears her.
@@ -90,6 +91,7 @@ fn shot(scene: Scene, frame: Frame, findings: Findings) -> Camera {
     :sunset => camera.stroll(frame, street_length - 150.0)
     :supper => camera.close_up(frame, house_middle(9))
     :discrepancy => camera.stroll(frame, house_middle(7))
+    :recommendations => camera.stroll(frame, house_middle(findings.cook.house))
     else => camera.overview(frame)
   }
 }
