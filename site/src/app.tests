@@ -2,6 +2,7 @@ import test_tabs { css, open_tab, role, wait }
 import ./reader { open_case, read_to }
 import ./rules/evening { Evening }
 import ./rules/menu { Course }
+import ./story/script { Scene }
 
 with test_tabs
 
@@ -87,4 +88,30 @@ test "a case can be opened by its number, if there is one" {
   tab.type("Case number", "42")
   tab.press("enter")
   expect tab.address() == "/?seed=42"
+}
+
+test "on a phone, every chart fits above its caption, and a dish can be tapped" {
+  set_time_limit(3m)
+  tab = test_tabs.open_blank_tab()
+  tab.add_touch_screen()
+  tab.set_reduced_motion(true)
+  tab.resize(360, 700)
+  tab.visit("/?seed=7")
+  tab.tap(css("#tableware [data-dish='1']"))
+  tab.tap("Back to the report")
+
+  stage = tab.bounding_box(css("#stage"))
+  for scene in [Scene.dates_counted, :pots, :bread, :invitation, :loose_ends, :accounts] {
+    read_to(tab, scene, eye_level: (stage.height + 700.0) / 2.0)
+    chart = tab.bounding_box(css("#exhibit > svg > g"))
+    expect chart.x >= 0.0 and chart.x + chart.width <= 360.0
+    expect chart.y + chart.height <= stage.height
+    expect not chart.overlaps(tab.bounding_box(css("figcaption")))
+    expect not tab.overflows_horizontally(css("html"))
+  }
+}
+
+test "nothing breaks under random use" {
+  set_time_limit(3m)
+  open_case(7).run_random_steps(40)
 }

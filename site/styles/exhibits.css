@@ -73,6 +73,13 @@
   text-anchor: start;
 }
 
+.ribbon {
+  stroke: rgb(24 14 50 / 0.4);
+  stroke-width: 1.6;
+  stroke-linejoin: round;
+  paint-order: stroke;
+}
+
 .knot {
   fill: var(--paper);
   stroke: var(--night);
@@ -91,7 +98,7 @@
   opacity: 0.22;
 }
 
-.traced .kite > :is(.ribbon, .shadow, .knot) {
+.traced .kite > :is(.ribbon, .knot) {
   fill-opacity: 0.3;
   stroke-opacity: 0.3;
 }
@@ -99,6 +106,10 @@
 .kite:hover .ribbon {
   stroke: var(--paper);
   stroke-width: 1.5;
+}
+
+.brass {
+  fill: #d9a05b;
 }
 
 .beacon {

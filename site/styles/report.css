@@ -144,6 +144,10 @@ section .caption > h2:first-child::before {
   gap: 0.6rem;
 }
 
+.next-case button {
+  align-self: end;
+}
+
 .unbroken {
   white-space: nowrap;
 }
@@ -154,17 +158,26 @@ section .caption > h2:first-child::before {
 }
 
 @media (orientation: portrait) {
+  /* A control that takes the focus mustn't end up behind the street. */
+  #report :is(button, input, summary) {
+    scroll-margin-top: calc(var(--stage-height) + 1rem);
+  }
+
   #report {
     width: auto;
     padding-top: var(--stage-height);
   }
 
   #report > section {
-    align-content: start;
     min-height: 60svh;
     max-width: 36rem;
     margin-inline: auto;
-    padding: 0.9rem 0.75rem 3rem 0.9rem;
+    padding: 3rem 0.75rem 3rem 0.9rem;
+  }
+
+  #report > section:first-child {
+    min-height: calc(100svh - var(--stage-height));
+    padding-block: 0.75rem;
   }
 
   .caption {
@@ -172,7 +185,16 @@ section .caption > h2:first-child::before {
     padding: 1.1rem;
   }
 
+  .caption h1 {
+    font-size: min(7.2vw, 2.6rem);
+  }
+
   .caption h1 i {
     display: inline;
+    font-size: 0.75em;
+  }
+
+  .caption .kicker {
+    letter-spacing: 0;
   }
 }

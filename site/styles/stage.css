@@ -14,6 +14,16 @@
   height: 100%;
 }
 
+/* The grain of the paper lies over everything. */
+#stage::after {
+  content: "";
+  position: absolute;
+  inset: 0;
+  background: url(./grain.svg);
+  pointer-events: none;
+  will-change: transform;
+}
+
 /* Only the dishes take a tap, even where a ribbon or a shadow lies over one. */
 #tableware {
   pointer-events: none;
@@ -211,16 +221,16 @@
 
 @keyframes waft {
   from {
-    stroke-opacity: 0;
+    opacity: 0;
     translate: 0 10px;
   }
 
   40% {
-    stroke-opacity: 0.8;
+    opacity: 0.8;
   }
 
   to {
-    stroke-opacity: 0;
+    opacity: 0;
     translate: 0 -20px;
   }
 }

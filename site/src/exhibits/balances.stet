@@ -1,8 +1,9 @@
 // The closing accounts, as three pairs of scales. Each hangs crooked until the window is counted.
+import ../art/food
 import ../art/paper
 import ../art/shapes { bowl, leaf, ogee, polygon, rectangle }
-import ../rules/books { Account }
-import ../rules/menu { Course }
+import ../rules/menu { Course, Food }
+import ../stage/cutout { Cutout }
 import ../state/case_file
 import ./entrance { unfurling }
 import ./plot { Plot }
@@ -22,19 +23,24 @@ table Entry | label: Str  | color: Literal {
 pub view Balances(plot: Plot) {
   live weighing = unfurling(3000.0)
 
-  scale = min(plot.column_width() * 4.0 / 250.0, plot.height() / 380.0)
+  scale = min(
+    plot.column_width() * 4.0 / if plot.is_cramped() { 252.0 } else { 276.0 },
+    plot.height() / 380.0,
+  )
 
   for i, course in Course.all key i {
     x = plot.column(4 * i + 1) + plot.column_width() / 2.0
     <g class="balance" data-course={course} transform="translate({x} {plot.base()}) scale({scale})">
       <text class="figure" y={beam_level - 46.0} font-size="24">{course.many}</text>
-      <Balance account={case_file.tonight.course_account(course)} counted={@weighing.part}/>
+      <Balance course={course} counted={@weighing.part}/>
     </g>
   }
 }
 
 // `counted` is how much of the unrecorded food has been put on the scales so far.
-view Balance(account: Account, counted: F64) {
+view Balance(course: Course, counted: F64) {
+  account = case_file.tonight.course_account(course)
+  kind = case_file.tonight.culprit.family.food(course)
   window = (F64(account.unrecorded) * counted).round().to_int_clamped(0, account.unrecorded)
   tilt = 0.8 * F64(account.surplus() - window) / F64(account.found())
   (reach, dip) = (half_beam * tilt.cos(), half_beam * tilt.sin())
@@ -50,15 +56,25 @@ view Balance(account: Account, counted: F64) {
     />
   </g>
   <g class="pan" transform="translate({-reach} {beam_level - dip + pan_depth})">
-    <Pan lower={(:declared, account.declared)} upper={(:window, window)} unit={unit}/>
+    <Pan kind={kind} lower={(:declared, account.declared)} upper={(:window, window)} unit={unit}/>
   </g>
   <g class="pan" transform="translate({reach} {beam_level + dip + pan_depth})">
-    <Pan lower={(:eaten, account.eaten)} upper={(:went_home, account.carried_home)} unit={unit}/>
+    <Pan
+      kind={kind}
+      lower={(:eaten, account.eaten)}
+      upper={(:went_home, account.carried_home)}
+      unit={unit}
+    />
   </g>
 }
 
-view Pan(lower: (Entry, Int), upper: (Entry, Int), unit: F64) {
+view Pan(kind: Food, lower: (Entry, Int), upper: (Entry, Int), unit: F64) {
   <path class="string" fill="none" d={polygon([(-52.0, 0.0), (0.0, -pan_depth), (52.0, 0.0)])}/>
+  for i in -1..=1 {
+    <g transform="translate({i * 24} {-unit * F64(lower.1 + upper.1) - 6.0})">
+      <Cutout art={food.specimen(kind)}/>
+    </g>
+  }
   <Weight entry={lower.0} amount={lower.1} below={0} unit={unit}/>
   <Weight entry={upper.0} amount={upper.1} below={lower.1} unit={unit}/>
   <path class="brass" d={bowl(0.0, 0.0, 54.0, 32.0)}/>

@@ -74,8 +74,8 @@ view Suspects() {
 view Convergence() {
   <Chart title="Exhibit B, continued" note="Every unrecorded dish, traced back.">
     <Hours plot={@sky}/>
-    <g class="traced"><Kites plot={@sky} is_shown={dish => dish.is_unrecorded()}/></g>
     <LooseEnds plot={@sky}/>
+    <g class="traced"><Kites plot={@sky} is_shown={dish => dish.is_unrecorded()}/></g>
   </Chart>
 }
 

@@ -17,7 +17,7 @@ pub fn Plot.is_cramped(self) -> Bool { @column_width() < 52.0 }
 
 // The heading and the key go above this.
 pub fn Plot.top(self) -> F64 {
-  if @frame.height < 560.0 { 104.0 } else { 150.0 }
+  if @frame.height < 560.0 { 112.0 } else { 150.0 }
 }
 
 pub fn Plot.base(self) -> F64 { @place(Point { x: 0.0, y: above_the_roofs }).y - 8.0 }

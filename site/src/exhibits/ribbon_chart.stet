@@ -68,7 +68,6 @@ view Kite(plot: Plot, dish: Dish, ceiling: F64) {
 view Ribbon(plot: Plot, line: [Point]) {
   outline = ribbons.along(line, 1.5 + plot.column_width() * 0.13)
 
-  <path class="shadow" d={outline}/>
   <path class="ribbon" d={outline}/>
 }
 

@@ -7,6 +7,7 @@ import ../rules/families { Family }
 import ../rules/places { House }
 import ../state/case_file
 import ../state/progress
+import ../state/reading
 import ../story/dossiers { dossier }
 import ./cutout { Cutout }
 import ./secret_kitchen { SecretKitchen }
@@ -35,12 +36,16 @@ pub view Interview() {
   }
   if progress.at_window is some(household) {
     is_culprit = household == case_file.tonight.culprit
-    <path class="offstage" d={offstage(household.house)}/>
+    if reading.scene != :recommendations { <path class="offstage" d={offstage(household.house)}/> }
     if is_culprit { <SecretKitchen/> }
     <g transform="translate({house_left(household.house) + sill.x} -312)" key={household.house}>
       <Speech
         words={
-          if is_culprit { "It was nothing, really." } else { dossier(household.family).statement }
+          if reading.scene == :finding {
+            "It was nothing, really."
+          } else {
+            dossier(household.family).statement
+          }
         }
       />
     </g>

@@ -60,7 +60,7 @@ pub fn camera_at(position: F64, frame: Frame, findings: Findings) -> Camera {
 
 // Whose kitchen window is open.
 pub fn interviewed(scene: Scene, findings: Findings) -> Household? {
-  if scene == :finding { return findings.cook }
+  if scene is :finding | :recommendations { return findings.cook }
   findings.false_leads[try lead_scenes.find(scene)].household
 }
 
@@ -78,21 +78,21 @@ pub fn cleared_by(position: F64, findings: Findings) -> List<House> {
 }
 
 fn shot(scene: Scene, frame: Frame, findings: Findings) -> Camera {
-  if interviewed(scene, findings) is some(household) {
-    if scene == :finding { return camera.at_window(frame, sill_of(household.house).x) }
-    return camera.close_up(frame, house_middle(household.house))
-  }
-
   match scene {
     :title => camera.stroll(frame, 250.0)
     :terms => camera.stroll(frame, house_middle(2))
     :declarations => camera.close_up(frame, house_middle(5))
     :waiting => camera.stroll(frame, house_middle(8))
     :sunset => camera.stroll(frame, street_length - 150.0)
-    :supper => camera.close_up(frame, house_middle(9))
-    :discrepancy => camera.stroll(frame, house_middle(7))
+    :supper =>
+      camera.stroll(frame, house_middle(8)).toward(camera.close_up(frame, house_middle(8)), 0.6)
+    :discrepancy => camera.stroll(frame, house_middle(6))
+    :finding => camera.at_window(frame, sill_of(findings.cook.house).x)
     :recommendations => camera.stroll(frame, house_middle(findings.cook.house))
-    else => camera.overview(frame)
+    else => {
+      lead = interviewed(scene, findings) else return camera.overview(frame)
+      camera.close_up(frame, house_middle(lead.house))
+    }
   }
 }
 
