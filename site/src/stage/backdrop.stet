@@ -83,7 +83,8 @@ view Moon() {
 }
 
 view Stars() {
-  live outline = row_of(60, 0.0, viewpoint.frame.width, x => {
+  live count = (viewpoint.frame.width / 20.0).to_int_clamped(1, 200)
+  live outline = row_of(@count, 0.0, viewpoint.frame.width, x => {
     y = viewpoint.frame.height * 0.35 * (1.0 + wobble(x, 6.0))
     row_of(4, -0.785, 5.498, lean => leaf(x, y, 3.0 + 1.5 * wobble(x, 7.0), lean))
   })

@@ -39,17 +39,13 @@ pub view Interview() {
     if reading.scene != :recommendations { <path class="offstage" d={offstage(household.house)}/> }
     if is_culprit { <SecretKitchen/> }
     <g transform="translate({house_left(household.house) + sill.x} -312)" key={household.house}>
-      <Speech
-        words={
-          if reading.scene == :finding {
-            "It was nothing, really."
-          } else {
-            dossier(household.family).statement
-          }
-        }
-      />
+      <Speech words={statement(household.family)}/>
     </g>
   }
+}
+
+fn statement(family: Family) -> Text {
+  if reading.scene == :finding { "It was nothing, really." } else { dossier(family).statement }
 }
 
 // The rest of the street is dimmed during an interview.

@@ -26,13 +26,13 @@ pub fn dossier(family: Family) -> Dossier {
       statement: "Sit, sit. Take mine.",
     }
     :brennan => Dossier {
-      lead: "Is not Muslim, yet knew the time of sunset to the second.",
+      lead: "Goes to Mass on Sundays, yet knew the time of sunset to the second.",
       explanation: "She has fasted all month, to keep next door company.",
       dismissal: "says she only came to help with the chairs.",
       statement: "You’ll have a cup.",
     }
     :qureshi => Dossier {
-      lead: "Arrived with ninety empty ice-cream tubs, which suggests foreknowledge.",
+      lead: "Arrived with ninety empty ice-cream tubs, as if she were expecting leftovers.",
       explanation: "She takes them everywhere, in case someone has a long drive home.",
       dismissal: "would have made more than that.",
       statement: "Take some for your mother.",
@@ -68,7 +68,7 @@ pub fn dossier(family: Family) -> Dossier {
       statement: "No, please. I insist.",
     }
     :warsame => Dossier {
-      lead: "Keeps a notebook of what everyone on the street likes to eat. It is in code.",
+      lead: "Keeps a notebook of what everyone on the street likes to eat. It has an index.",
       explanation: "It is for when they are ill. The Inquiry is on page forty.",
       dismissal: "has sent the Inquiry a banana, to have with its findings.",
       statement: "You like cardamom.",
