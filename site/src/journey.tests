@@ -87,3 +87,35 @@ test "any dish can be followed from the register, by keyboard" {
   tab.click("Close")
   expect tab.texts(css("#journey h2")) == ["Alhaja Bisi’s jollof rice"]
 }
+
+test "a journey that's swapped for another and cut short keeps the reader's place" {
+  set_time_limit(2m)
+  tab = open_case(7, is_still: false)
+  tab.set_frame_rate(10)
+  read_to(tab, :bread)
+  wait(2s)
+  (caption, houses) = (tab.bounding_box(css("#scene-bread")), tab.bounding_boxes(css(".house")))
+
+  tab.click(css(".declared[data-house='4'] .dish"))
+  wait(4s)
+  tab.click("Follow a dish")
+  tab.click("Alhaja Bisi’s jollof rice")
+  expect time_shown(tab) < "18:00" and tab.count(css("#exhibit")) == 0
+
+  tab.click("Back to the report")
+  wait(2s)
+  expect time_shown(tab) == "21:00" and tab.count(css("#exhibit")) == 1
+  expect tab.bounding_box(css("#scene-bread")) == caption
+  expect tab.bounding_boxes(css(".house")) == houses
+}
+
+test "going back to another evening ends a journey that's playing" {
+  tab = open_case(7, is_still: false)
+  tab.click("Open the case")
+  wait(100ms)
+  tab.click(on_table(0))
+  expect tab.is_visible("Pause")
+  tab.back()
+  wait(100ms)
+  expect tab.count(css("#journey")) == 0
+}
