@@ -1,5 +1,6 @@
 import test_tabs { css, wait }
 import ./reader { house_behind, numbers, open_case, read_to }
+import ./rules/clock { time_text }
 import ./rules/evening { Evening }
 import ./rules/menu { Course, Food }
 import ./story/script { Scene }
@@ -142,4 +143,23 @@ test "the captions quote the evening's own totals" {
   expect numbers(tab, "#scene-finding b") == [4, 8, 3, lines[0][1], lines[1][1], lines[2][1]]
   expect numbers(tab, "#scene-accounts li") == lines.flat_map(line => line)
   expect tab.texts(css(".remainder b")) == ["0 dates, 0 helpings and 0 loaves"]
+}
+
+test "every bar's height is on the same scale" {
+  (scene, across) = each((Scene.dates_counted, 2), (Scene.bread, 1))
+  tab = open_case(7)
+  read_to(tab, scene)
+  rows = numbers(tab, ".bar text").map(total => F64(total.ceil_div(across)))
+  tops = tab.bounding_boxes(css(".bar > g:last-of-type"))
+  base = tab.bounding_boxes(css(".bar > path"))[0].y
+  tallest = rows.find(rows.max() else 0.0) else panic("there are bars")
+  row_height = (base - tops[tallest].y) / rows[tallest]
+  expect tops.map(top => ((base - top.y) / row_height).round()) == rows
+}
+
+test "the caption gives the times of the first and the last pot" {
+  arrivals =
+    Evening(7).dishes.filter(dish => dish.recipe == :pot).map(pot => pot.stops[0].minute).sorted()
+  expected = "Between {time_text(arrivals[0])} and {time_text(arrivals[7])}, 8 pots"
+  expect open_case(7).has_text(css("#scene-pots"), expected)
 }

@@ -79,6 +79,9 @@ test "any dish can be followed from the register, by keyboard" {
   expect reader.numbers(tab, ".register tbody tr > :nth-child(n+4)")
     == Evening(7).dishes.flat_map(dish => [dish.amount, dish.eaten(), dish.carried_home()])
 
+  expect tab.texts(css(".register tbody tr > :nth-child(3)"))
+    == Evening(7).dishes.map(dish => time_text(dish.stops[0].minute))
+
   tab.press_in("Alhaja Bisi’s jollof rice", "enter")
   expect tab.count(css(".register")) == 0 and tab.is_focused(css("#journey"))
   expect tab.texts(css("#journey h2")) == ["Alhaja Bisi’s jollof rice"]
