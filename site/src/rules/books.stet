@@ -11,14 +11,22 @@ pub fn Account.found(self) -> Int { @eaten + @carried_home }
 // The Inquiry can work this out without knowing what came through the window.
 pub fn Account.surplus(self) -> Int { @found() - @declared }
 
+// Blank books would balance too, so each column is also tied to the dishes' own records.
+spec fn is_true_account(account: Account, dishes: [Dish]) -> Bool {
+  account.declared == dishes.sum(dish => if dish.declared_by is none { 0 } else { dish.amount })
+    and account.unrecorded
+      == dishes.sum(dish => if dish.declared_by is none { dish.amount } else { 0 })
+    and account.eaten == dishes.sum(dish => dish.stops.sum(stop => stop.eaten))
+    and account.carried_home == dishes.sum(dish => dish.parcels.sum(parcel => parcel.amount))
+}
+
 pub fn food_account(dishes: [Dish], food: Food) -> Account {
   // Once the table is cleared, the books balance if the unrecorded dishes are counted.
   claim if every dish in dishes { dish.left == 0 } {
     result.declared + result.unrecorded == result.eaten + result.carried_home
   }
 
-  claim result.unrecorded
-    == dishes.sum(dish => if dish.food == food and dish.is_unrecorded() { dish.amount } else { 0 })
+  claim is_true_account(result, dishes.filter(dish => dish.food == food))
 
   var account = Account {}
   for dish in dishes {
@@ -32,6 +40,8 @@ pub fn course_account(dishes: [Dish], course: Course) -> Account {
   claim if every dish in dishes { dish.left == 0 } {
     result.declared + result.unrecorded == result.eaten + result.carried_home
   }
+
+  claim is_true_account(result, dishes.filter(dish => dish.food.course == course))
 
   var account = Account {}
   for dish in dishes {
