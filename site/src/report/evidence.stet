@@ -16,8 +16,14 @@ pub view DatesDeclared() {
   <p>
     "The stones were kept, and show that "
     <b>{@account.eaten}</b>
-    " were eaten. Very little should remain."
+    " were eaten. {forecast(@account.declared - @account.eaten)}"
   </p>
+}
+
+// On about one evening in ninety, the street eats more dates than it declared.
+fn forecast(spare: Int) -> Text {
+  if spare < 0 { return "That is {-spare} more than there were. None should remain." }
+  if spare == 0 { "None should remain." } else { "Only {spare} should remain." }
 }
 
 pub view DatesCounted() {
