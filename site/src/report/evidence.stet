@@ -22,7 +22,10 @@ pub view DatesDeclared() {
 
 // On about one evening in ninety, the street eats more dates than it declared.
 fn forecast(spare: Int) -> Text {
-  if spare < 0 { return "That is {-spare} more than there were. None should remain." }
+  if spare < 0 {
+    return "That is {-spare} more than there were. None should remain."
+  }
+
   if spare == 0 { "None should remain." } else { "Only {spare} should remain." }
 }
 

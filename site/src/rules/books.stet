@@ -1,5 +1,6 @@
 // The Inquiry's books, which add up the dishes by food and by household.
-import ./dishes { Dish }
+import ./clock
+import ./dishes { Dish, eaten_at, packed_for }
 import ./menu { Course, Food }
 import ./places { House }
 
@@ -12,7 +13,7 @@ pub fn Account.found(self) -> Int { @eaten + @carried_home }
 pub fn Account.surplus(self) -> Int { @found() - @declared }
 
 // Blank books would balance too, so each column is also tied to the dishes' own records.
-spec fn is_true_account(account: Account, dishes: [Dish]) -> Bool {
+pub spec fn is_true_account(account: Account, dishes: [Dish]) -> Bool {
   account.declared == dishes.sum(dish => if dish.declared_by is none { 0 } else { dish.amount })
     and account.unrecorded
       == dishes.sum(dish => if dish.declared_by is none { dish.amount } else { 0 })
@@ -57,8 +58,31 @@ fn Account.enter(edit self, dish: Dish) {
   @carried_home += dish.carried_home()
 }
 
+// These three say what a household's figures mean, straight from the dishes' records.
+pub spec fn total_declared(dishes: [Dish], house: Int, course: Course) -> Int {
+  dishes.sum(
+    dish => if dish.food.course == course and dish.declared_by is some(owner) and owner == house {
+      dish.amount
+    } else {
+      0
+    }
+  )
+}
+
+pub spec fn total_eaten(dishes: [Dish], house: Int, course: Course) -> Int {
+  dishes.sum(dish => if dish.food.course == course { eaten_at(dish, house) } else { 0 })
+}
+
+pub spec fn total_packed(dishes: [Dish], house: Int, course: Course) -> Int {
+  dishes.sum(dish => if dish.food.course == course { packed_for(dish, house) } else { 0 })
+}
+
 // What one household admits to, which never includes an unrecorded dish.
 pub fn house_account(dishes: [Dish], house: House, course: Course) -> Account {
+  claim result.declared == total_declared(dishes, house, course) and result.unrecorded == 0
+  claim result.eaten == total_eaten(dishes, house, course)
+  claim result.carried_home == total_packed(dishes, house, course)
+
   var account = Account {}
   for dish in dishes {
     if dish.food.course != course { continue }
@@ -72,17 +96,49 @@ pub fn house_account(dishes: [Dish], house: House, course: Course) -> Account {
 
 // How many dates, helpings and loaves had been eaten by the end of this minute.
 pub fn eaten_by(dishes: [Dish], minute: Int) -> Int {
+  claim result
+    == dishes.sum(dish => dish.stops.filter(stop => stop.minute <= minute).sum(stop => stop.eaten))
+
+  // The clock never shows anything eaten before sunset.
+  claim if minute < clock.sunset { result == 0 }
+
   dishes.sum(dish => dish.stops.sum(stop => if stop.minute <= minute { stop.eaten } else { 0 }))
 }
 
 // Some or all of one dish, which is named by its position in the list.
 pub data Portion { dish: Size, food: Food, amount: Size }
 
+// Each portion leads to a different dish of this course, and is drawn as that dish's food.
+spec fn are_traceable(bar: [Portion], dishes: [Dish], course: Course) -> Bool {
+  (every portion in bar {
+    portion.dish < dishes.size
+      and portion.food == dishes[portion.dish].food
+      and portion.food.course == course
+      and portion.amount > 0
+  }) and every i in 1..bar.size { bar[i - 1].dish < bar[i].dish }
+}
+
 pub fn declared_by(dishes: [Dish], house: House, course: Course) -> List<Portion> {
+  claim are_traceable(result, dishes, course)
+  claim every portion in result {
+    dishes.get(portion.dish) is some(dish)
+      and dish.declared_by == house
+      and portion.amount == dish.amount
+  }
+
+  claim result.sum(portion => portion.amount) == total_declared(dishes, house, course)
+
   portions(dishes, course, dish => if dish.declared_by == house { dish.amount } else { 0 })
 }
 
 pub fn carried_home_by(dishes: [Dish], house: House, course: Course) -> List<Portion> {
+  claim are_traceable(result, dishes, course)
+  claim every portion in result {
+    dishes.get(portion.dish) is some(dish) and portion.amount == packed_for(dish, house)
+  }
+
+  claim result.sum(portion => portion.amount) == total_packed(dishes, house, course)
+
   portions(dishes, course, dish => dish.sent_to(house))
 }
 

@@ -1,4 +1,3 @@
-import ./clock
 import ./places { Place }
 
 // No. 1 declares ten Medjool dates, and twenty Sukkari turn up from nowhere.

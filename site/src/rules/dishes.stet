@@ -27,6 +27,15 @@ pub type Dish {
   claim @stops.size > 0
   claim every i in 1..@stops.size { @stops[i - 1].minute < @stops[i].minute }
 
+// What one household ate from a dish, and what it was given to take home.
+pub spec fn eaten_at(dish: Dish, house: Int) -> Int {
+  dish.stops.sum(stop => if stop.place.house == house { stop.eaten } else { 0 })
+}
+
+pub spec fn packed_for(dish: Dish, house: Int) -> Int {
+  dish.parcels.sum(parcel => if parcel.house == house { parcel.amount } else { 0 })
+}
+
 // Sets a full dish on the table.
 pub fn Dish.new(
   recipe: Recipe,

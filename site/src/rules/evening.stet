@@ -34,12 +34,14 @@ pub fn Evening.new(seed: Seed) -> Evening {
 
 pub fn Evening.food_account(self, food: Food) -> Account {
   claim result.declared + result.unrecorded == result.eaten + result.carried_home
+  claim books.is_true_account(result, @dishes.filter(dish => dish.food == food))
 
   books.food_account(@dishes, food)
 }
 
 pub fn Evening.course_account(self, course: Course) -> Account {
   claim result.declared + result.unrecorded == result.eaten + result.carried_home
+  claim books.is_true_account(result, @dishes.filter(dish => dish.food.course == course))
 
   books.course_account(@dishes, course)
 }
