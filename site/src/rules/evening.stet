@@ -3,7 +3,7 @@ import random
 import ./books { Account }
 import ./dishes { Dish }
 import ./families { Family }
-import ./households { Household, move_in }
+import ./households { Household, is_street, move_in }
 import ./leftovers
 import ./menu { Course, Food }
 import ./places { House }
@@ -16,6 +16,9 @@ pub type Evening {
   pub readonly dishes: List<Dish>,
   pub readonly culprit: Household,
 }
+  // There are three hundred neighbours in twelve households, and the cook's is one of them.
+  claim is_street(@households) and @households.sum(household => household.people) == 300
+  claim @households.get(@culprit.house) == @culprit
   claim every dish in @dishes { dish.left == 0 }
   claim @culprit.family == seeds.secret_cook(@seed)
 

@@ -25,14 +25,28 @@ pub data Household {
   brings: Amounts,
 }
 
-// Returns the households in the order of their doors.
+// Twelve different families, listed in the order of their doors.
+pub spec fn is_street(households: [Household]) -> Bool {
+  households.size == house_count
+    and (every i, household in households { household.house == i })
+    and every j in 0..households.size {
+      every i in 0..j { households[i].family != households[j].family }
+    }
+}
+
 pub fn move_in(edit rng: Rng) -> List<Household> {
+  claim is_street(result)
+  claim result.sum(household => household.people) == 300
+
   var families = Family.all.map(family => family)
   rng.shuffle(edit families)
   sizes = household_sizes(edit rng)
 
   var households = List<Household>()
   for house in 0..house_count {
+    invariant households.size == house
+    invariant every i, household in households { household.family == families[i] }
+
     people = sizes[house]
     households.push(Household {
       house,
@@ -48,9 +62,13 @@ pub fn move_in(edit rng: Rng) -> List<Household> {
 
 // Each household that's larger than average is paired with one that's as much smaller.
 fn household_sizes(edit rng: Rng) -> List<Size> {
+  claim result.size == house_count and result.sum() == neighbour_count
+
   average = neighbour_count / house_count
   var sizes = List<Size>()
-  for _ in 0..house_count / 2 {
+  for pair in 0..house_count / 2 {
+    invariant sizes.sum() == 2 * average * pair
+
     cousins = rng.between(0, 4)
     sizes.push(average + cousins)
     sizes.push(average - cousins)
