@@ -21,6 +21,8 @@ pub type Evening {
   claim @households.get(@culprit.house) == @culprit
   claim every dish in @dishes { dish.left == 0 }
   claim @culprit.family == seeds.secret_cook(@seed)
+  // Every household carries home more of each course than it brought.
+  claim every course: Course { leftovers.is_generous(@dishes, @households, course) }
 
 pub fn Evening.new(seed: Seed) -> Evening {
   claim result.seed == seed
