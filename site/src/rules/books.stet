@@ -77,6 +77,14 @@ pub spec fn total_packed(dishes: [Dish], house: Int, course: Course) -> Int {
   dishes.sum(dish => if dish.food.course == course { packed_for(dish, house) } else { 0 })
 }
 
+pub spec fn total_unrecorded(dishes: [Dish], course: Course) -> Int {
+  dishes.sum(dish => if dish.food.course == course and dish.declared_by is none {
+    dish.amount
+  } else {
+    0
+  })
+}
+
 // What one household admits to, which never includes an unrecorded dish.
 pub fn house_account(dishes: [Dish], house: House, course: Course) -> Account {
   claim result.declared == total_declared(dishes, house, course) and result.unrecorded == 0

@@ -21,6 +21,14 @@ pub type Evening {
   claim @households.get(@culprit.house) == @culprit
   claim every dish in @dishes { dish.left == 0 }
   claim @culprit.family == seeds.secret_cook(@seed)
+  // Each dish is of its maker's kind, so every unrecorded one is of the secret cook's.
+  claim every dish in @dishes { supper.is_of_its_kitchen(dish, @households, @culprit) }
+  // She alone made more than enough of each course for all three hundred.
+  claim every course: Course {
+    books.total_unrecorded(@dishes, course) > supper.total_appetite(@households, course)
+  }
+  // Every household declares what it brought, and eats until it's full.
+  claim every course: Course { supper.is_shared(@dishes, @households, course) }
   // Every household carries home more of each course than it brought.
   claim every course: Course { leftovers.is_generous(@dishes, @households, course) }
 
@@ -52,6 +60,11 @@ pub fn Evening.course_account(self, course: Course) -> Account {
 }
 
 pub fn Evening.house_account(self, house: House, course: Course) -> Account {
+  claim result.declared == @households[house].brings.of_course(course)
+  claim result.eaten == @households[house].appetite.of_course(course)
+  claim result.carried_home == books.total_packed(@dishes, house, course)
+  claim result.carried_home > result.declared
+
   books.house_account(@dishes, house, course)
 }
 
