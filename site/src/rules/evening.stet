@@ -48,6 +48,27 @@ pub fn Evening.new(seed: Seed) -> Evening {
 pub fn Evening.food_account(self, food: Food) -> Account {
   claim result.declared + result.unrecorded == result.eaten + result.carried_home
   claim books.is_true_account(result, @dishes.filter(dish => dish.food == food))
+  claim (result.unrecorded != 0) == (@culprit.family.food(food.course) == food)
+
+  prove if @culprit.family.food(food.course) == food {
+    books.total_unrecorded(@dishes, food.course)
+      == @dishes.sum(dish => if dish.food == food and dish.declared_by is none {
+        dish.amount
+      } else {
+        0
+      })
+  }
+
+  prove supper.total_appetite(@households, food.course) >= 0
+  prove books.total_unrecorded(@dishes, food.course) > 0
+  prove @dishes
+      .filter(dish => dish.food == food)
+      .sum(dish => if dish.declared_by is none { dish.amount } else { 0 })
+    == @dishes.sum(dish => if dish.food == food and dish.declared_by is none {
+      dish.amount
+    } else {
+      0
+    })
 
   books.food_account(@dishes, food)
 }
