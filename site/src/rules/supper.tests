@@ -24,3 +24,12 @@ test "each neighbour has one date at sunset, and then nothing until after the pr
   expect books.eaten_by(served, clock.sunset) == 300
   expect books.eaten_by(served, clock.supper) == 300
 }
+
+test "whoever the cook is, the dishes hold as much and go the same ways" (seed: u16) {
+  var rng = random.new(seed)
+  street = move_in(edit rng)
+  meals =
+    street.map(cook => serve(street, cook, rng).map(dish => (dish.recipe, dish.amount, dish.stops)))
+
+  expect meals.all(meal => meal == meals[0])
+}

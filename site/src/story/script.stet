@@ -66,6 +66,13 @@ pub fn interviewed(scene: Scene, findings: Findings) -> Household? {
 
 // The houses that have been stamped, in order. A stamp lands as its caption comes level.
 pub fn cleared_by(position: F64, findings: Findings) -> List<House> {
+  // Only the innocent are stamped, and only the false leads while the reader is still guessing.
+  claim every house in result {
+    findings.is_false_lead(house)
+      or (position > F64(Int(Scene.invitation)) + 0.5
+        and any other in findings.others { other.household.house == house })
+  }
+
   leads = lead_scenes.count(scene => position > F64(Int(scene)) - 0.12)
   var houses = findings.false_leads[..leads].map(lead => lead.household.house)
   for i, other in findings.others {
@@ -94,6 +101,38 @@ fn shot(scene: Scene, frame: Frame, findings: Findings) -> Camera {
       camera.close_up(frame, house_middle(lead.house))
     }
   }
+}
+
+// Until the ribbons are pulled, the camera and the open window take no notice of who the cook is.
+// That goes for every point between two scenes too.
+pub proof fn the_script_keeps_the_secret(
+  position: F64,
+  frame: Frame,
+  findings: Findings,
+  other: Household,
+) {
+  require 0.0 <= position < F64(Int(Scene.loose_ends)) - 0.5 and findings.false_leads.size == 4
+
+  spec swapped = Findings { ..findings, cook: other }
+  claim identical(camera_at(position, frame, findings), camera_at(position, frame, swapped))
+  claim interviewed(scene_at(position), findings) == interviewed(scene_at(position), swapped)
+
+  prove Int(scene_at(position)) <= Int(Scene.loose_ends)
+  spec whole = position.floor().to_int_clamped(0, 100)
+  prove whole <= Int(Scene.elimination)
+  prove position.floor() == F64(whole)
+  prove Int(scene_at(position.floor())) <= Int(Scene.loose_ends)
+  prove Int(scene_at(position.floor() + 1.0)) <= Int(Scene.loose_ends)
+  shot_ignores_the_cook(scene_at(position.floor()), frame, findings, other)
+  shot_ignores_the_cook(scene_at(position.floor() + 1.0), frame, findings, other)
+}
+
+proof fn shot_ignores_the_cook(scene: Scene, frame: Frame, findings: Findings, other: Household) {
+  require Int(scene) <= Int(Scene.loose_ends) and findings.false_leads.size == 4
+  claim identical(
+    shot(scene, frame, findings),
+    shot(scene, frame, Findings { ..findings, cook: other }),
+  )
 }
 
 expect [scene_at(-3.0), scene_at(0.49), scene_at(0.51)] == [Scene.title, :title, :terms]
