@@ -57,5 +57,5 @@ pub view WayOut(dish: Dish) {
   outline = ribbons.along(shapes.curve(from, leaving, arriving, to, 48), 13.0, edge_on: 1.57)
 
   <path class="shadow" d={outline}/>
-  <path d={outline} fill={ribbons.color(dish)}/>
+  <path class="way-out" d={outline} fill={ribbons.color(dish)}/>
 }
