@@ -1,5 +1,5 @@
 import test_tabs { css, open_tab, role, wait }
-import ./reader { open_case, read_to }
+import ./reader { each_case, open_case, read_to }
 import ./rules/evening { Evening }
 import ./rules/menu { Course }
 import ./story/script { Scene }
@@ -32,7 +32,9 @@ test "scrolling walks along the street as the sun sinks, and nobody eats until i
 }
 
 test "the discrepancy sets what was brought against what was packed" {
-  evening = Evening(7)
+  set_time_limit(3m)
+  seed = each_case()
+  evening = Evening(seed)
   expected: List<Text> = Course.all.map(course => {
     came = evening.households.sum(household => household.brings.of_course(course))
     parcels =
@@ -40,7 +42,7 @@ test "the discrepancy sets what was brought against what was packed" {
     "{came} {course.many} came. {parcels.sum(parcel => parcel.amount)} went home."
   })
 
-  expect open_case(7).texts(css("#scene-discrepancy li")) == expected
+  expect open_case(seed).texts(css("#scene-discrepancy li")) == expected
 }
 
 test "an address with no such case says so, and opens the usual one" {

@@ -1,5 +1,5 @@
 import test_tabs { css, wait }
-import ./reader { house_behind, numbers, open_case, read_to }
+import ./reader { each_case, house_behind, numbers, open_case, read_to }
 import ./rules/clock { time_text }
 import ./rules/evening { Evening }
 import ./rules/menu { Course, Food }
@@ -24,10 +24,11 @@ fn tally_line(evening: Evening, food: Food) -> List<Int> {
 }
 
 test "each bar stands over its own house, and has one piece for each date or loaf" {
-  set_time_limit(2m)
+  set_time_limit(3m)
+  seed = each_case()
   (scene, course) = each((Scene.dates_counted, Course.dates), (Scene.bread, Course.bread))
-  evening = Evening(7)
-  tab = open_case(7)
+  evening = Evening(seed)
+  tab = open_case(seed)
   read_to(tab, scene)
 
   for house, household in evening.households {
@@ -60,9 +61,28 @@ test "the dates that went home come second, and tapping a stack follows its plat
     == ["{Evening(7).households[4].family.cook}’s plate of dates"]
 }
 
-test "a ribbon has a knot above each house that the dish reached, at the time that it did" {
+test "tapping part of a bar that went home follows the dish that it was packed from" {
   set_time_limit(2m)
-  tab = open_case(7)
+  evening = Evening(1446)
+  house = 5
+  plates = evening.dishes.filter(
+    dish => dish.food.course == :dates and dish.parcels.any(parcel => parcel.house == house)
+  )
+  tab = open_case(1446)
+  read_to(tab, :dates_counted)
+  expect plates.size > 1 and tab.count(css(".home[data-house='{house}'] .dish")) == plates.size
+
+  for i, plate in plates {
+    tab.click(css(".home[data-house='{house}'] .dish:nth-child({i + 1}) .item:first-child"))
+    expect tab.texts(css("#journey time")) == plate.stops.map(stop => time_text(stop.minute))
+    tab.press("escape")
+  }
+}
+
+test "a ribbon has a knot above each house that the dish reached, at the time that it did" {
+  set_time_limit(3m)
+  seed = each_case()
+  tab = open_case(seed)
   read_to(tab, :ribbons)
   expect tab.count(css(".kite")) == 12
   expect numbers(tab, "#scene-ribbons b") == [12, tab.count(css(".knot")) - 12]
@@ -71,7 +91,7 @@ test "a ribbon has a knot above each house that the dish reached, at the time th
   expect tab.count(css(".kite")) == 20 and tab.count(css(".query")) == 8
   expect tab.texts(css(".hour")) == ["19:00", "19:30", "20:00", "20:30"]
   (rules, houses) = (tab.bounding_boxes(css(".rule")), tab.bounding_boxes(css(".house")))
-  for index, dish in Evening(7).dishes {
+  for index, dish in Evening(seed).dishes {
     if dish.food.course != :cooked { continue }
     knots = tab.bounding_boxes(css(".kite[data-dish='{index}'] .knot"))
     expect knots.size == dish.stops.size
@@ -107,8 +127,9 @@ fn course_line(evening: Evening, course: Course) -> List<Int> {
 }
 
 test "the scales hang crooked until the window is counted, and then balance exactly" {
-  set_time_limit(2m)
-  tab = open_case(7, is_still: false)
+  set_time_limit(3m)
+  seed = each_case()
+  tab = open_case(seed, is_still: false)
   tab.set_frame_rate(10)
   read_to(tab, :accounts)
   wait(200ms)
@@ -117,7 +138,7 @@ test "the scales hang crooked until the window is counted, and then balance exac
 
   wait(4s)
   for course in Course.all {
-    line = course_line(Evening(7), course)
+    line = course_line(Evening(seed), course)
     total = line[0] + line[1]
     scales = ".balance[data-course={course.name}]"
     expect numbers(tab, "{scales} text") == [line[0], line[1], total, line[2], line[3], total]
@@ -132,13 +153,15 @@ test "the scales hang crooked until the window is counted, and then balance exac
 }
 
 test "the captions quote the evening's own totals" {
-  lines = Course.all.map(course => course_line(Evening(7), course))
-  tab = open_case(7)
+  set_time_limit(3m)
+  seed = each_case()
+  lines = Course.all.map(course => course_line(Evening(seed), course))
+  tab = open_case(seed)
   expect numbers(tab, "#scene-declarations b") == lines.map(line => line[0])
   expect numbers(tab, ":is(#scene-waiting, #scene-sunset) b") == [0, 300]
   expect numbers(tab, "#scene-dates_declared b") == [lines[0][0], lines[0][2]]
   expect numbers(tab, "#scene-pots tbody tr > *")
-    == tally_line(Evening(7), :mint) + tally_line(Evening(7), :chilli)
+    == tally_line(Evening(seed), :mint) + tally_line(Evening(seed), :chilli)
   expect numbers(tab, "#scene-bread b") == [lines[2][1]]
   expect numbers(tab, "#scene-finding b") == [4, 8, 3, lines[0][1], lines[1][1], lines[2][1]]
   expect numbers(tab, "#scene-accounts li") == lines.flat_map(line => line)
@@ -146,20 +169,27 @@ test "the captions quote the evening's own totals" {
 }
 
 test "every bar's height is on the same scale" {
+  set_time_limit(3m)
+  seed = each_case()
   (scene, across) = each((Scene.dates_counted, 2), (Scene.bread, 1))
-  tab = open_case(7)
+  tab = open_case(seed)
   read_to(tab, scene)
   rows = numbers(tab, ".bar text").map(total => F64(total.ceil_div(across)))
   tops = tab.bounding_boxes(css(".bar > g:last-of-type"))
   base = tab.bounding_boxes(css(".bar > path"))[0].y
   tallest = rows.find(rows.max() else 0.0) else panic("there are bars")
   row_height = (base - tops[tallest].y) / rows[tallest]
+  expect tops.all(top => top.y > 0.0 and not top.overlaps(tab.bounding_box(css("figcaption"))))
   expect tops.map(top => ((base - top.y) / row_height).round()) == rows
 }
 
 test "the caption gives the times of the first and the last pot" {
-  arrivals =
-    Evening(7).dishes.filter(dish => dish.recipe == :pot).map(pot => pot.stops[0].minute).sorted()
+  set_time_limit(3m)
+  seed = each_case()
+  arrivals = Evening(seed).dishes
+    .filter(dish => dish.recipe == :pot)
+    .map(pot => pot.stops[0].minute)
+    .sorted()
   expected = "Between {time_text(arrivals[0])} and {time_text(arrivals[7])}, 8 pots"
-  expect open_case(7).has_text(css("#scene-pots"), expected)
+  expect open_case(seed).has_text(css("#scene-pots"), expected)
 }

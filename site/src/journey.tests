@@ -1,5 +1,5 @@
 import test_tabs { BrowserTab, becomes_true, css, wait }
-import ./reader { open_case, read_to }
+import ./reader { each_case, open_case, read_to }
 import ./rules/clock { time_text }
 import ./rules/evening { Evening }
 
@@ -37,6 +37,28 @@ test "choosing a stop shows the dish at that time, in front of that house" {
   expect time_shown(tab) == time_text(stop.minute)
   expect tab.attribute(css("#stop-3 button"), "aria-current") == "step"
   expect reader.house_behind(tab, tab.bounding_box(on_table(1))) == stop.place.house
+}
+
+test "the register, each stop of a journey and the clock all give what had been eaten" {
+  set_time_limit(3m)
+  evening = Evening(each_case())
+  servings = evening.dishes.flat_map(dish => dish.stops)
+  tab = open_case(evening.seed)
+  tab.click("Follow a dish")
+  expect reader.numbers(tab, ".register tbody tr > :nth-child(n+4)")
+    == evening.dishes.flat_map(dish => [
+      dish.amount,
+      dish.stops.sum(stop => stop.eaten),
+      dish.parcels.sum(parcel => parcel.amount),
+    ])
+
+  tab.click(css(".register tbody tr:first-child button"))
+  for index, stop in evening.dishes[0].stops {
+    tab.click(css("#stop-{index} button"))
+    so_far = servings.filter(serving => serving.minute <= stop.minute)
+    expect reader.numbers(tab, "#clock").last() == so_far.sum(serving => serving.eaten)
+    expect reader.numbers(tab, "#stop-{index} span").sum() == stop.eaten
+  }
 }
 
 test "a journey plays by itself, can be paused, and starts again once it's over" {

@@ -2,6 +2,11 @@
 import test_tabs { BoundingBox, BrowserTab, css, open_blank_tab, wait }
 import ./story/script { Scene }
 
+// The evenings on which the charts and the figures are read back. After case 7 and the usual case
+// come those with the fewest and the most dates to spare, the tallest bars of dates and of bread,
+// and the lightest weight on the scales.
+pub fn each_case() -> Int { each(7, 1446, 655, 8642, 4646, 7510, 2830) }
+
 // Most tests ask for less motion, so that they needn't wait for things to settle.
 pub fn open_case(seed: Int, is_still: Bool = true) -> BrowserTab {
   tab = open_blank_tab()
