@@ -34,3 +34,72 @@ test "a seed always gives the same evening, and the next seed gives another" (se
   expect Evening(seed) == Evening(seed)
   expect Evening(seed).culprit.family != Evening(seeds.next_seed(seed)).culprit.family
 }
+
+// The rest are what the captions say in words that are the same on every evening.
+fn check_opening_captions(evening: Evening) {
+  for dish in evening.dishes {
+    start = dish.stops[0]
+
+    // "Each ribbon begins at a front door", unless it "joined the meal without paperwork".
+    if dish.declared_by is some(house) {
+      expect (start.minute, start.place.house) == (clock.table_laid, house)
+    } else {
+      expect start.minute > clock.supper
+    }
+
+    // Only dates are eaten at sunset, "the street goes to pray", and then "the dishes begin to
+    // move".
+    for stop in dish.stops.filter(stop => stop.minute <= clock.supper) {
+      expect stop.place == start.place
+      is_breaking_fast = stop.minute == clock.sunset and dish.food.course == :dates
+      expect stop.eaten
+        == if is_breaking_fast { evening.households[stop.place.house].people } else { 0 }
+    }
+
+    // A journey's first line is "Set on the table", which has no figure.
+    expect start.eaten == 0
+  }
+
+  expect books.eaten_by(evening.dishes, clock.sunset) == 300
+}
+
+fn check_window_captions(evening: Evening) {
+  unrecorded = evening.dishes.filter(dish => dish.declared_by is none)
+  expect evening.dishes.size == 51
+
+  // "Through this window came 4 plates, 8 pots and 3 baskets."
+  for (course, recipe, count) in [
+    (Course.dates, menu.Recipe.date_plate, 4),
+    (:cooked, :pot, 8),
+    (:bread, :bread_basket, 3),
+  ] {
+    expect evening.unrecorded_count(course) == count
+    expect unrecorded.count(dish => dish.recipe == recipe and dish.food.course == course) == count
+  }
+
+  // Every pot is "without paperwork", and arrives "between" the first's time and the last's.
+  pots = evening.dishes.filter(dish => dish.recipe == :pot)
+  arrivals = pots.map(pot => pot.stops[0].minute)
+  expect pots.size == 8 and arrivals == arrivals.sorted()
+}
+
+// "The Inquiry has stacked all" of them, so the twelve bars have to add up to the street's figure.
+fn check_chart_captions(evening: Evening) {
+  for course in Course.all {
+    street = evening.course_account(course)
+    houses = evening.households.map(household => evening.house_account(household.house, course))
+    expect houses.sum(account => account.declared) == street.declared
+    expect houses.sum(account => account.eaten) == street.eaten
+    expect houses.sum(account => account.carried_home) == street.carried_home
+  }
+}
+
+test "the captions' fixed words are true of every evening that there is" {
+  set_time_limit(10m)
+  for seed in 1..=seeds.last_seed {
+    evening = Evening(seed)
+    check_opening_captions(evening)
+    check_window_captions(evening)
+    check_chart_captions(evening)
+  }
+}
