@@ -19,8 +19,9 @@ pub type Evening {
   // There are three hundred neighbours in twelve households, and the cook's is one of them.
   claim is_street(@households) and @households.sum(household => household.people) == 300
   claim @households.get(@culprit.house) == @culprit
-  claim every dish in @dishes { dish.left == 0 }
   claim @culprit.family == seeds.secret_cook(@seed)
+  // The table has been cleared.
+  claim every dish in @dishes { dish.left == 0 }
   // Each dish is of its maker's kind, so every unrecorded one is of the secret cook's.
   claim every dish in @dishes { supper.is_of_its_kitchen(dish, @households, @culprit) }
   // She alone made more than enough of each course for all three hundred.
@@ -50,6 +51,7 @@ pub fn Evening.food_account(self, food: Food) -> Account {
   claim books.is_true_account(result, @dishes.filter(dish => dish.food == food))
   claim (result.unrecorded != 0) == (@culprit.family.food(food.course) == food)
 
+  // All of a course's unrecorded food is of her kind, and there's always some.
   prove if @culprit.family.food(food.course) == food {
     books.total_unrecorded(@dishes, food.course)
       == @dishes.sum(dish => if dish.food == food and dish.declared_by is none {
@@ -60,7 +62,6 @@ pub fn Evening.food_account(self, food: Food) -> Account {
   }
 
   prove supper.total_appetite(@households, food.course) >= 0
-  prove books.total_unrecorded(@dishes, food.course) > 0
   prove @dishes
       .filter(dish => dish.food == food)
       .sum(dish => if dish.declared_by is none { dish.amount } else { 0 })

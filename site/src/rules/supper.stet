@@ -30,6 +30,7 @@ type Supper {
   dishes: List<Dish> = [],
   // There's one of these for each dish.
   errands: List<Errand> = [],
+  // The claims need these two, which are never built.
   households: ProofOnly<List<Household>>,
   cook: ProofOnly<Household>,
 }
@@ -82,6 +83,7 @@ spec fn same_supplies(dishes: [Dish], earlier: [Dish]) -> Bool {
 // A dish that's waiting in the secret kitchen.
 type Batch { course: Course, amount: Size, minute: Int }
 
+// How much of a course is due out of the window before this minute.
 spec fn total_due(batches: [Batch], course: Course, before: Int) -> Int {
   batches.sum(batch => if batch.course == course and clock.supper <= batch.minute < before {
     batch.amount
@@ -107,7 +109,6 @@ pub fn serve(households: [Household], cook: Household, take rng: Rng) -> List<Di
   }
 
   for laid, household in households {
-    invariant supper.households == households and supper.cook == cook
     invariant every course: Course {
       every house, each in households {
         total_declared(supper.dishes, house, course)
@@ -120,7 +121,6 @@ pub fn serve(households: [Household], cook: Household, take rng: Rng) -> List<Di
 
   spec as_laid = supper.dishes
   for household in households {
-    invariant supper.households == households and supper.cook == cook
     invariant same_supplies(supper.dishes, as_laid)
 
     supper.break_fast(household)
@@ -132,6 +132,7 @@ pub fn serve(households: [Household], cook: Household, take rng: Rng) -> List<Di
   supper.dishes
 }
 
+// The dishes go round until last call, and the secret ones join them as they fall due.
 fn Supper.dine(edit self, batches: [Batch], cook: Household) {
   proved require cook == @cook
   claim same_declarations(@dishes, old @dishes)
@@ -140,13 +141,11 @@ fn Supper.dine(edit self, batches: [Batch], cook: Household) {
   }
 
   for minute in clock.supper..clock.last_call {
-    invariant same_declarations(@dishes, old @dishes)
     invariant every course: Course {
       total_unrecorded(@dishes, course) >= total_due(batches, course, minute)
     }
 
     for at, batch in batches {
-      invariant same_declarations(@dishes, old @dishes)
       invariant every course: Course {
         total_unrecorded(@dishes, course)
           >= total_due(batches[..at], course, minute + 1) + total_due(batches[at..], course, minute)
@@ -155,10 +154,7 @@ fn Supper.dine(edit self, batches: [Batch], cook: Household) {
       if batch.minute == minute { @smuggle(batch, cook) }
     }
 
-    spec arrived = @dishes
     for index in 0..@dishes.size {
-      invariant same_supplies(@dishes, arrived)
-
       if @errands[index].due == minute { @pass_along(index, minute) }
     }
   }
@@ -171,14 +167,7 @@ fn Supper.fill_everyone(edit self) {
   }
 
   for house in 0..house_count {
-    invariant same_supplies(@dishes, old @dishes)
-    invariant every full in 0..house {
-      every course: Course { @hunger[full].of_course(course) == 0 }
-    }
-
-    spec earlier = @hunger
     for course in Course.all { @insist(house, course) }
-    prove is_no_hungrier(@hunger, earlier)
     prove every course: Course { @hunger[house].of_course(course) == 0 }
   }
 }
