@@ -3,7 +3,7 @@ import random
 import ./books { Account }
 import ./dishes { Dish }
 import ./families { Family }
-import ./households { Household, is_street, move_in }
+import ./households { Household, is_a_meal, is_street, move_in }
 import ./leftovers
 import ./menu { Course, Food }
 import ./places { House }
@@ -30,6 +30,7 @@ pub type Evening {
   }
   // Every household declares what it brought, and eats until it's full.
   claim every course: Course { supper.is_shared(@dishes, @households, course) }
+  claim every household in @households { is_a_meal(household.appetite, household.people) }
   // Every household carries home more of each course than it brought.
   claim every course: Course { leftovers.is_generous(@dishes, @households, course) }
 

@@ -16,6 +16,10 @@ pub fn Amounts.of_course(self, course: Course) -> edit Size {
   }
 }
 
+// The claims read amounts through this too, so they wouldn't notice a slip in it.
+expect Course.all.map(course => Amounts { dates: 1, cooked: 2, bread: 3 }.of_course(course))
+  == [1, 2, 3]
+
 pub data Household {
   key house: House,
   family: Family,
@@ -34,9 +38,15 @@ pub spec fn is_street(households: [Household]) -> Bool {
     }
 }
 
+// Being full takes at least a date, a helping and half a loaf each.
+pub spec fn is_a_meal(amounts: Amounts, people: Int) -> Bool {
+  amounts.dates >= people and amounts.cooked >= people and 2 * amounts.bread >= people
+}
+
 pub fn move_in(edit rng: Rng) -> List<Household> {
   claim is_street(result)
   claim result.sum(household => household.people) == 300
+  claim every household in result { is_a_meal(household.appetite, household.people) }
 
   var families = Family.all.map(family => family)
   rng.shuffle(edit families)
@@ -80,6 +90,8 @@ fn household_sizes(edit rng: Rng) -> List<Size> {
 
 // By custom, dates are eaten in odd numbers.
 fn appetite_of(people: Size, edit rng: Rng) -> Amounts {
+  claim is_a_meal(result, people)
+
   var appetite = Amounts { dates: 0, cooked: 0, bread: people.ceil_div(2) }
   for _ in 0..people {
     appetite.dates += if rng.chance(0.4) { 3 } else { 1 }
