@@ -21,37 +21,70 @@ Node 22.15 or later, and its page tests need Chromium.
 
 ## The rules that it keeps
 
-**Proved**
+**Proved of every evening**
 
+- There are three hundred neighbours, in twelve households of different families.
 - Nobody eats from any dish before sunset.
 - No food appears in a dish or vanishes from it, and every dish ends the evening empty.
+- Each household eats exactly until it's full, which is at least a date, a helping and half a loaf
+  a head.
+- Each household's parcels hold more dates, more cooking and more bread than its declared dishes did.
+- Every dish is of its maker's one kind, and every unrecorded dish is of the secret cook's. In each
+  course, she made more than the whole street could eat.
 - The books balance. For each kind of food and each course, what was declared plus what went
   unrecorded equals what was eaten plus what was carried home.
+- The street's books, each household's books, the portions in the bars and the clock's count of
+  what has been eaten are all sums of the dishes' own records.
+- The cook's three foods fail to add up, and no others do. The Inquiry finds her, never clears her,
+  and clears each of the other eleven by a food that isn't hers.
 - Each seed has a different cook from the seed before it. There are twelve cooks, so they do recur.
-- No two kitchens have the same date, garnish and bread. So if the unrecorded foods are exactly one
-  kitchen's three, the figures clear every cook but her. That they are is only tested.
-- Given enough leftovers, each household's share is more than it declared, and the shares use them
-  all. That there are enough, and that the parcels match the shares, is only tested.
 
-The proofs don't say that a simulation finishes without a panic. The next tests do.
+**Proved of the story**
+
+- Only those whom the Inquiry clears are stamped, and only the false leads until the reader has
+  been asked.
+- Until the scene in which the ribbons are pulled, neither the story's camera nor its choice of
+  window looks at who the cook is, even between scenes. This assumes four false leads, which is
+  only tested.
+
+**Where the proofs stop**
+
+They're about values. That the page asks for the right ones, and draws them, is only tested.
+
+Nor do they say that a simulation finishes. Some things are checked as it runs, and would panic:
+that there's enough food to fill everyone and to send them home with more, that a dish's stops are
+in order, and that someone is left without an alibi. The next tests show that no evening panics.
 
 **Tested on every one of the 9,999 evenings**
 
-- There are three hundred neighbours, and each household eats until it's full.
-- Each household carries home more dates, more cooking and more bread than it declared.
-- Every unrecorded dish is of the secret cook's kind.
-- The Inquiry, using only the figures that the reader sees, clears eleven cooks and finds the right one.
+- There are four false leads. Then five cooks are cleared by their dates, and two by their garnish.
+- What the captions say of the dishes in fixed words is true: one date each at sunset, nothing moved
+  before 19:00, each declared dish starts at its own door, and 4 plates, 8 pots and 3 baskets come
+  through the window.
+- The twelve households' books add up to the street's.
 
-**Tested in the browser, on a few evenings**
+On generated evenings, the amounts and the dishes' routes are the same whoever the cook is.
 
-- The bars, ribbons, scales, tables, journeys and captions' figures match the simulated dishes.
-- The three tables and the line-up are enough to name the cook, for each of the twelve.
-- The ribbons converge on her window.
-- Scrolling, following a dish, interrupting it, naming a cook, changing the case, and a phone's screen.
+**Tested in the browser**
 
-The gossip about each suspect is written by hand, and isn't simulated. The towers of tubs are only
-roughly to scale, and a dish is drawn full however much is left. Nothing checks that the jokes are
-about generosity.
+- On seven evenings, five of them extremes: the bars, ribbons, scales, tables, register, clock and
+  captions' figures match the simulated dishes.
+- On an evening for each of the twelve cooks: the captions' reasoning agrees with their tables, and
+  the three tables and the line-up are enough to name her.
+- On five evenings: the caption says how many dates should remain, even if more were eaten than
+  declared.
+- On one or two evenings: her house, the mentions of her name, the register, the fifteen unrecorded
+  journeys and scrolling with motion on don't give her away early, and then the ribbons converge on
+  her window.
+- Mostly on case 7: scrolling, following a dish, interrupting it, naming a cook, changing the case,
+  and a phone's screen.
+
+**Not promised**
+
+The register gives each dish's kind from the start, so a keen reader can collect the clues early.
+The whole report is one page, so a search of it finds the answer. The gossip about each suspect is
+written by hand, and isn't simulated. The towers of tubs are only roughly to scale, and a dish is
+drawn full however much is left. Nothing checks that the jokes are about generosity.
 
 ## Where things are
 
@@ -59,7 +92,7 @@ In site/src:
 
 | Folder | What it has |
 |-|-|
-| rules | The simulated evening, its books and the deduction, with all of the claims |
+| rules | The simulated evening, its books and the deduction, with most of the claims |
 | art | The paper shapes, as plain functions |
 | story | The scenes, the camera, how a dish moves, and the dossiers |
 | state | The case, the reader's place and answer, and the dish that's being followed |
