@@ -5,11 +5,13 @@ import ./stage/clock_tag { ClockTag }
 import ./stage/stage { Stage }
 import ./state/case_file
 import ./state/journey
+import ./state/reading
 
 view Page() {
   <main
     class="light"
     class.following={journey.followed is not none}
+    class.returning={reading.is_returning}
     on.keydown.escape={journey.leave()}
   >
     <div id="tags"><ClockTag/><RegisterButton/></div>

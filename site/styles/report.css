@@ -8,6 +8,11 @@
   pointer-events: none;
 }
 
+/* The router keeps trying for its old offset until the page is long enough to reach it. */
+main.returning {
+  padding-bottom: 10000vh;
+}
+
 #report > section {
   display: grid;
   grid-template-columns: minmax(0, 1fr);

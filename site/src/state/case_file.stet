@@ -17,6 +17,6 @@ fn read_seed(text: Str) -> Seed? { Seed.of(try text.to_int()) }
 
 // The report starts again from its title, so that the new answer isn't given away.
 pub fn open(seed: Seed) {
+  reading.start_over(seed)
   router.push("?seed={seed}")
-  reading.start_over()
 }

@@ -1,31 +1,57 @@
 // How far down the report the reader is, and how much room the stage has.
 import page { Rect }
+import ../rules/seeds { Seed }
 import ../story/camera { Frame }
 import ../story/script { Scene }
+import ./case_file
 
 pub var frame = Frame { width: 1280.0, height: 800.0, left: 440.0 }
 pub var prefers_stillness = false
-pub var scrolled_to = 0.0
+pub var is_returning = false
+
+// Each case has its own place, so one case is never drawn at the place that another had reached.
+var places = Map<Seed, F64>()
+
+pub live scrolled_to = @places.get(case_file.tonight.seed) else 0.0
 
 // Someone who has asked for less motion gets a still picture for each scene.
 pub live position = if @prefers_stillness { @scrolled_to.round() } else { @scrolled_to }
 pub live scene = script.scene_at(@position)
 
+// A browser keeps its place in pixels, which is another scene once the window has changed size.
 task keep_place {
+  restart on case_file.tonight.seed
+
+  @is_returning = @places.has(case_file.tonight.seed)
   await next_draw()
+
+  // After Back or Forward, the router does its own scrolling until the end of the next frame.
+  if @is_returning {
+    _ = await Window.next_frame()
+    measure(is_displaced: true)
+    _ = await Window.next_frame()
+  }
+
+  measure(is_displaced: @is_returning)
+  @is_returning = false
   loop {
-    measure()
+    (window, report) = (Window.size(), report_size())
     await Window.wait_for(["scroll", "resize"])
+
+    // A phone's toolbar resizes the window in mid-scroll, but leaves the report as it is.
+    measure(is_displaced: Window.size() != window and report_size() != report)
   }
 }
 
-// This doesn't wait to hear the scroll, or the old scene would be drawn for one more frame.
-pub fn start_over() {
-  @scrolled_to = 0.0
+pub fn start_over(seed: Seed) {
+  _ = @places.swap_remove(seed)
   Window.scroll("html", 0, 0)
 }
 
-fn measure() {
+fn report_size() -> (F64, F64)? { page.rect("#report").map(box => (box.width, box.height)) }
+
+// If the page has been displaced, it's put back. Otherwise it's the reader who has moved it.
+fn measure(is_displaced: Bool) {
   stage = page.rect("#stage") else return
   report = page.rect("#report") else return
 
@@ -40,7 +66,18 @@ fn measure() {
   @prefers_stillness = Window.matches_media("(prefers-reduced-motion: reduce)")
 
   report_top = if is_beside { 0.0 } else { stage.height }
-  @scrolled_to = position_at((report_top + F64(Window.size().1)) / 2.0)
+  eye_level = (report_top + F64(Window.size().1)) / 2.0
+  if is_displaced {
+    return_to_place(report, eye_level)
+  } else {
+    @places[case_file.tonight.seed] = position_at(eye_level)
+  }
+}
+
+fn return_to_place(report: Rect, eye_level: F64) {
+  box = page.rect("#scene-{@scene.name}") else return
+  depth = box.y - report.y + (@scrolled_to - F64(Int(@scene)) + 0.5) * box.height
+  Window.scroll("html", 0, (depth - eye_level).round().to_int() else panic("a page is finite"))
 }
 
 fn position_at(eye_level: F64) -> F64 {
