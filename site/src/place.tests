@@ -55,3 +55,18 @@ test "Back and Forward return to the same caption, even if the window has change
     expect is_reading(tab, :invitation, eye_level)
   }
 }
+
+test "a swipe beside the register doesn't move the report behind it" {
+  tab = open_case(7)
+  read_to(tab, :invitation)
+  tab.click("Follow a dish")
+  tab.finger_down(css(".register"), -100.0, 700.0)
+  tab.finger_move(css(".register"), -100.0, 50.0)
+  tab.finger_up()
+  wait(100ms)
+  tab.press("escape")
+  expect is_reading(tab, :invitation, 400.0)
+
+  read_to(tab, :elimination)
+  expect is_reading(tab, :elimination, 400.0)
+}
