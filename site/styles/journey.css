@@ -30,6 +30,12 @@
   font-weight: 700;
 }
 
+/* The story mustn't go on to its answer behind the register. */
+:root:has(:modal) {
+  overflow: hidden;
+  scrollbar-gutter: stable;
+}
+
 dialog.register {
   width: min(52rem, 100vw - 1.5rem);
   max-width: none;
