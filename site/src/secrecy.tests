@@ -69,6 +69,30 @@ test "the next case opens with its cook unknown, and is still so after Back and 
   expect tab.address() == "/?seed=8" and tab.count(any_giveaway(8)) == 0
 }
 
+test "one Tab too many at the question doesn't show the answer" {
+  tab = open_case(7)
+  read_to(tab, :invitation)
+  tab.press_in("Consult the Inquiry’s notes", "tab")
+  wait(100ms)
+  expect tab.count(any_giveaway(7)) == 0
+}
+
+test "opening the same case again doesn't leave the keyboard at the end of it" {
+  tab = open_case(7)
+  open_by_keyboard(tab, 7)
+  tab.press("space")
+  wait(100ms)
+  expect tab.count(any_giveaway(7)) == 0
+}
+
+fn open_by_keyboard(tab: BrowserTab, seed: Int) {
+  read_to(tab, :recommendations)
+  tab.type("Case number", "{seed}")
+  tab.press("enter")
+  wait(100ms)
+  expect tab.has_text(css("#clock"), "17:30")
+}
+
 test "until the reader has had a turn, she's named just as often as the seven other suspects" {
   set_time_limit(3m)
   evening = Evening(each(7, 8))
