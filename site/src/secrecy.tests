@@ -85,6 +85,32 @@ test "opening the same case again doesn't leave the keyboard at the end of it" {
   expect tab.count(any_giveaway(7)) == 0
 }
 
+test "no stop on the keyboard's way round the page shows the answer, in either direction" {
+  set_time_limit(5m)
+  (seed, key) = (each(7, 8), each("tab", "shift+tab"))
+  tab = open_case(7)
+  open_by_keyboard(tab, seed)
+  var has_reached_the_notes = false
+  for _ in 0..20 {
+    tab.press(key)
+    wait(20ms)
+    expect tab.count(any_giveaway(seed)) == 0
+    if tab.is_focused("Consult the Inquiry’s notes") { has_reached_the_notes = true }
+  }
+
+  expect has_reached_the_notes
+}
+
+test "once the answer is known, Tab leads on to the next case" {
+  tab = open_case(7)
+  tab.focus("Consult the Inquiry’s notes")
+  read_to(tab, :finding)
+  for control in ["Case number", "Open the case"] {
+    tab.press("tab")
+    expect tab.is_focused(control)
+  }
+}
+
 fn open_by_keyboard(tab: BrowserTab, seed: Int) {
   read_to(tab, :recommendations)
   tab.type("Case number", "{seed}")
