@@ -16,7 +16,7 @@ view Page() {
   >
     <div id="tags"><ClockTag/><RegisterButton/></div>
     if journey.dish is some(dish) { <JourneyCard dish={dish} key={journey.followed}/> }
-    <Report key={case_file.tonight.seed}/>
+    <Report key={(case_file.tonight.seed, case_file.times_opened)}/>
     <Stage/>
   </main>
 }

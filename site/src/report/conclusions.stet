@@ -70,6 +70,9 @@ pub view Accounts() {
 pub view Recommendations() {
   var wanted: Seed? = seeds.next_seed(case_file.tonight.seed)
 
+  // Tab would bring someone here straight from the question, past the answer.
+  live tab_order = if progress.is_solved { 0 } else { -1 }
+
   <h2>"Recommendations"</h2>
   <p>
     "That {case_file.tonight.culprit.family.cook} be thanked, over her objections, and that her "
@@ -77,8 +80,8 @@ pub view Recommendations() {
   </p>
   <p>"It is not the custom to return a pot empty. A further inquiry is expected."</p>
   <form class="next-case" on.submit={if @wanted is some(seed) { case_file.open(seed) }}>
-    <label>"Case number" <input inputmode="numeric" value={edit @wanted}/></label>
-    <button class="primary" disabled={@wanted is none}>"Open the case"</button>
+    <label>"Case number" <input inputmode="numeric" tabindex={@tab_order} value={edit @wanted}/></label>
+    <button class="primary" tabindex={@tab_order} disabled={@wanted is none}>"Open the case"</button>
   </form>
   <p class="aside">
     "There are 9,999 evenings on file, and the next one has a different cook. Ramadan kareem."

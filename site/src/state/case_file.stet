@@ -7,6 +7,8 @@ import ./reading
 
 const usual_seed = 1446
 
+pub var times_opened = 0
+
 live asked_for: Seed? = read_seed(router.query("seed") else "{usual_seed}")
 
 pub live is_unknown_case = @asked_for is none
@@ -17,6 +19,7 @@ fn read_seed(text: Str) -> Seed? { Seed.of(try text.to_int()) }
 
 // The report starts again from its title, so that the new answer isn't given away.
 pub fn open(seed: Seed) {
+  @times_opened += 1
   reading.start_over(seed)
   router.push("?seed={seed}")
 }
