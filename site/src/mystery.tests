@@ -126,3 +126,10 @@ test "the finding tells the reader whether they were right" {
   tab.click(css(".tag[data-house='{evening.culprit.house}']"))
   expect tab.has_text(verdict, "You named her correctly.")
 }
+
+test "the reader's answer outlasts a reload" {
+  tab = open_case(7)
+  tab.click("Haboba Amna, No.\u{a0}10")
+  tab.reload()
+  expect tab.has_text(css("#scene-finding .aside"), "You named her correctly.")
+}
