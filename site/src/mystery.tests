@@ -1,4 +1,5 @@
-import test_tabs { BrowserTab, css }
+import random
+import test_tabs { BrowserTab, css, wait }
 import ./reader { house_behind, numbers, open_case, read_to }
 import ./rules/evening { Evening }
 import ./rules/menu { Food }
@@ -132,4 +133,61 @@ test "the reader's answer outlasts a reload" {
   tab.click("Haboba Amna, No.\u{a0}10")
   tab.reload()
   expect tab.has_text(css("#scene-finding .aside"), "You named her correctly.")
+}
+
+type Move = answer | reload | back | forward | open
+
+test "each case shows the last answer that was given since it was opened" {
+  set_time_limit(5m)
+  var rng = random.new(each(1, 2))
+  var history: List<Int> = [7], at = 0, answers = Map<Int, List<Text>>()
+  tab = open_case(7)
+  for _ in 0..30 {
+    match Move.all[rng.below(Move.all.size)] {
+      :answer => {
+        choice = css(".choices button:nth-child({rng.between(1, 8)})")
+        tab.click(choice)
+        answers[history[at]] = tab.texts(choice)
+      }
+      :reload => tab.reload()
+      :back if at > 0 => {
+        tab.back()
+        at -= 1
+      }
+      :forward if at + 1 < history.size => {
+        tab.forward()
+        at += 1
+      }
+      :open => {
+        other = if history[at] == 7 { 8 } else { 7 }
+        tab.type("Case number", "{other}")
+        tab.press("enter")
+        at += 1
+        history.truncate(at)
+        history.push(other)
+        answers[other] = []
+      }
+      else => continue
+    }
+
+    wait(50ms)
+    expect tab.texts(css("[aria-pressed=true]")) == (answers.get(history[at]) else [])
+  }
+}
+
+test "a case that's opened again has no answer, and its notes are shut" {
+  tab = open_case(7)
+  tab.click("Haboba Amna, No.\u{a0}10")
+  tab.click("Consult the Inquiry’s notes")
+  expect tab.count(css("[aria-pressed=true], details[open]")) == 2
+  tab.type("Case number", "7")
+  tab.press("enter")
+  expect tab.count(css("[aria-pressed=true], details[open]")) == 0
+}
+
+test "a cook can be named in a browser that won't save anything" {
+  tab = open_case(7)
+  tab.set_storage_full(true)
+  tab.click("Haboba Amna, No.\u{a0}10")
+  expect tab.is_visible("You have named Haboba Amna. Read on.")
 }
