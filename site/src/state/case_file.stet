@@ -3,6 +3,7 @@ import router
 import ../rules/evening { Evening }
 import ../rules/inquiry
 import ../rules/seeds { Seed }
+import ./progress
 import ./reading
 
 const usual_seed = 1446
@@ -20,6 +21,7 @@ fn read_seed(text: Str) -> Seed? { Seed.of(try text.to_int()) }
 // The report starts again from its title, so that the new answer isn't given away.
 pub fn open(seed: Seed) {
   @times_opened += 1
+  progress.forget_answer(seed)
   reading.start_over(seed)
   router.push("?seed={seed}")
 }

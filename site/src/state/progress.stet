@@ -1,6 +1,8 @@
 // What the Inquiry has established by the point that the reader has reached.
+import storage
 import ../rules/households { Household }
 import ../rules/places { House }
+import ../rules/seeds { Seed }
 import ../story/script { Scene }
 import ./case_file
 import ./journey
@@ -23,16 +25,15 @@ pub live at_window: Household? = if @is_replay {
 
 pub live is_solved = Int(reading.scene) >= Int(Scene.loose_ends)
 
-// The reader's own answer.
-pub var named: House? = none
+// The reader's own answers, which last as long as the tab does.
+live answers = storage.slot("answers", Map<Seed, House>(), area: :session, shows_notice: false)
 
-// There's no naming someone who has already been cleared.
+pub live named: House? = @answers.value.get(case_file.tonight.seed)
+
+// There's no naming a false lead, who has already been cleared.
 pub fn name(house: House) {
-  if not case_file.findings.is_false_lead(house) { @named = house }
+  seed = case_file.tonight.seed
+  if not case_file.findings.is_false_lead(house) { @answers.change(it => it[seed] = house) }
 }
 
-task forget_with_the_evening {
-  restart on case_file.tonight.seed
-
-  @named = none
-}
+pub fn forget_answer(seed: Seed) { _ = @answers.change(it => it.swap_remove(seed)) }
