@@ -1,0 +1,40 @@
+// A tap follows the dish that can be seen under it.
+import test_tabs { BrowserTab, css }
+import ./reader { open_case, read_to }
+import ./rules/clock { time_text }
+import ./rules/dishes { Dish }
+import ./rules/evening { Evening }
+import ./story/script { Scene }
+
+with test_tabs
+
+fn is_following(tab: BrowserTab, dish: Dish) -> Bool {
+  tab.texts(css("#journey time")) == dish.stops.map(stop => time_text(stop.minute))
+}
+
+test "the last date from a plate can be tapped, though it shares a row of its bar" {
+  tab = open_case(1446)
+  read_to(tab, :dates_counted)
+  last_date = css(".home[data-house='1'] .dish:first-child .item")
+  expect tab.count(last_date) == 1
+  tab.click(last_date)
+  expect is_following(tab, Evening(1446).dishes[15])
+}
+
+test "a dish can be tapped at the end of its ribbon, though others end close by" {
+  set_time_limit(2m)
+  tab = open_case(1446)
+  for (scene, index) in [
+    (Scene.ribbons, 1),
+    (:ribbons, 16),
+    (:pots, 44),
+    (:loose_ends, 40),
+    (:loose_ends, 41),
+    (:loose_ends, 46),
+  ] {
+    read_to(tab, scene)
+    tab.tap(css(".kite[data-dish='{index}'] .tip"))
+    expect is_following(tab, Evening(1446).dishes[index])
+    tab.press("escape")
+  }
+}
