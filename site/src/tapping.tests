@@ -38,3 +38,21 @@ test "a dish can be tapped at the end of its ribbon, though others end close by"
     tab.press("escape")
   }
 }
+
+// Portions meet at their first and last pieces. `point_at` fails if another dish is in the way.
+test "in every bar, each portion takes the taps on its own pieces" {
+  set_time_limit(5m)
+  tab = open_case(each(7, 1446))
+  read_to(tab, each(Scene.dates_counted, Scene.bread))
+  for house in 0..12 {
+    bar = ".home[data-house='{house}']"
+    for i, box in tab.bounding_boxes(css("{bar} .dish")) {
+      portion = "{bar} .dish:nth-child({i + 1})"
+      pieces = tab.bounding_boxes(css("{portion} .item"))
+      for piece in [pieces[0], pieces[pieces.size - 1]] {
+        (x, y) = reader.middle(piece)
+        tab.point_at(css(portion), x - box.x, y - box.y)
+      }
+    }
+  }
+}
