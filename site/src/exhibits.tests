@@ -73,7 +73,7 @@ test "tapping part of a bar that went home follows the dish that it was packed f
   expect plates.size > 1 and tab.count(css(".home[data-house='{house}'] .dish")) == plates.size
 
   for i, plate in plates {
-    tab.click(css(".home[data-house='{house}'] .dish:nth-child({i + 1}) .item:first-child"))
+    tab.click(css(".home[data-house='{house}'] .dish:nth-child({i + 1}) .item:first-of-type"))
     expect tab.texts(css("#journey time")) == plate.stops.map(stop => time_text(stop.minute))
     tab.press("escape")
   }

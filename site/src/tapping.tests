@@ -39,7 +39,7 @@ test "a dish can be tapped at the end of its ribbon, though others end close by"
   }
 }
 
-// Portions meet at their first and last pieces. `point_at` fails if another dish is in the way.
+// Portions meet at their first and last pieces.
 test "in every bar, each portion takes the taps on its own pieces" {
   set_time_limit(5m)
   tab = open_case(each(7, 1446))
@@ -52,6 +52,7 @@ test "in every bar, each portion takes the taps on its own pieces" {
       for piece in [pieces[0], pieces[pieces.size - 1]] {
         (x, y) = reader.middle(piece)
         tab.point_at(css(portion), x - box.x, y - box.y)
+        expect tab.count(css("{portion}:hover")) == 1
       }
     }
   }

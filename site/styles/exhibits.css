@@ -54,8 +54,8 @@
 }
 
 /* A tap between two dates still counts. */
-.bar .dish {
-  pointer-events: bounding-box;
+.bar .room {
+  fill: transparent;
 }
 
 .bar .dish:hover {

@@ -6,8 +6,9 @@
   -webkit-tap-highlight-color: transparent;
 }
 
+/* A transparent halo would take the taps that were meant for the dishes behind it. */
 .halo {
-  fill: transparent;
+  fill: none;
   stroke-width: 2.5;
 }
 

@@ -1,7 +1,7 @@
 // A bar chart that's made of the food itself, with one piece of paper for each date or loaf.
 import ../art/food
 import ../art/paper
-import ../art/shapes { bowl, polygon }
+import ../art/shapes { bowl, polygon, rectangle }
 import ../rules/books { Portion }
 import ../rules/menu { Course, Food }
 import ../rules/places { house_count }
@@ -12,6 +12,21 @@ import ./plot { Plot }
 
 // The room that one item takes in a bar, and how many lie side by side.
 data Cell { width: F64, height: F64, across: Int }
+
+fn Cell.middle(self, number: Int) -> (F64, F64) {
+  x = @width * (F64(number % @across) - F64(@across - 1) / 2.0)
+  (x, -@height * (F64(number / @across) + 0.5))
+}
+
+// The room that a run of items takes, including the gaps between them.
+fn Cell.room(self, first: Int, count: Size) -> Text {
+  cells = List.filled_by(count, i => {
+    (x, y) = @middle(first + i)
+    rectangle(x - @width / 2.0, y - @height / 2.0, @width, @height)
+  })
+
+  cells.join("")
+}
 
 fn cell_for(plot: Plot, course: Course, tallest: Int) -> Cell {
   across = if course == :dates { 2 } else { 1 }
@@ -66,6 +81,7 @@ view Bar(portions: [Portion], cell: Cell) {
       data-food={portion.food}
       on.click={journey.follow(portion.dish)}
     >
+      <path class="room" d={cell.room(below, portion.amount)}/>
       for number in below..below + portion.amount {
         <Item kind={portion.food} number={number} cell={cell}/>
       }
@@ -75,8 +91,7 @@ view Bar(portions: [Portion], cell: Cell) {
 }
 
 view Item(kind: Food, number: Int, cell: Cell) {
-  x = cell.width * (F64(number % cell.across) - F64(cell.across - 1) / 2.0)
-  y = -cell.height * (F64(number / cell.across) + 0.5)
+  (x, y) = cell.middle(number)
   delay = -1.6 * y
 
   // There are some 1,500 dates, so each is a single shape.
