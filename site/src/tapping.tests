@@ -57,3 +57,15 @@ test "in every bar, each portion takes the taps on its own pieces" {
     }
   }
 }
+
+// Case 1119 ends with eight more dishes than there are places for at its busiest doors.
+test "every dish on a crowded table can be tapped" {
+  set_time_limit(3m)
+  tab = open_case(1119)
+  read_to(tab, :accounts)
+  for index in 0..51 {
+    dish = "#tableware [data-dish='{index}']"
+    tab.hover(css(dish))
+    expect tab.count(css("{dish}:hover")) == 1
+  }
+}
