@@ -80,8 +80,12 @@ pub view Recommendations() {
   </p>
   <p>"It is not the custom to return a pot empty. A further inquiry is expected."</p>
   <form class="next-case" on.submit={if @wanted is some(seed) { case_file.open(seed) }}>
-    <label>"Case number" <input inputmode="numeric" tabindex={@tab_order} value={edit @wanted}/></label>
-    <button class="primary" tabindex={@tab_order} disabled={@wanted is none}>"Open the case"</button>
+    <label>
+      "Case number" <input inputmode="numeric" tabindex={@tab_order} value={edit @wanted}/>
+    </label>
+    <button class="primary" tabindex={@tab_order} disabled={@wanted is none}>
+      "Open the case"
+    </button>
   </form>
   <p class="aside">
     "There are 9,999 evenings on file, and the next one has a different cook. Ramadan kareem."
