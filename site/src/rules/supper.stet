@@ -36,6 +36,10 @@ type Supper {
 }
   claim @hunger.size == house_count and is_street(@households)
   claim every dish in @dishes { is_of_its_kitchen(dish, @households, @cook) }
+  // No dish ever stands where another is.
+  claim every j in 0..@dishes.size {
+    every i in 0..j { @dishes[i].last_stop().place != @dishes[j].last_stop().place }
+  }
   // A household's hunger goes down by just what the dishes say that it ate.
   claim every course: Course {
     every house, household in @households {
