@@ -5,7 +5,7 @@ import ./clock
 import ./dishes { Dish }
 import ./households { Amounts, Household, is_street }
 import ./menu { Course, Recipe }
-import ./places { House, Place, Seat, house_count, places_per_house }
+import ./places { House, Lane, Place, house_count, places_per_house }
 
 // The most that a household will take from one dish while others are watching.
 table polite_share(course: Course) -> Int {
@@ -251,6 +251,7 @@ fn Supper.smuggle(edit self, batch: Batch, cook: Household) {
 fn Supper.add(edit self, take dish: Dish) {
   proved require is_of_its_kitchen(dish, @households, @cook)
     and every stop in dish.stops { stop.eaten == 0 }
+  proved require every other in @dishes { other.last_stop().place != dish.last_stop().place }
   claim @dishes == old @dishes + [old dish]
 
   due = max(dish.first_stop().minute, clock.supper) + @rng.between(2, 9)
@@ -301,19 +302,26 @@ fn Supper.nearest(self, course: Course, house: House) -> Size {
 }
 
 fn Supper.offer(edit self, index: Size, minute: Int, place: Place, share: Size) {
+  proved require every i, dish in @dishes { i == index or dish.last_stop().place != place }
   claim same_supplies(@dishes, old @dishes) and is_no_hungrier(@hunger, old @hunger)
 
   edit hunger = @hunger[place.house].of_course(@dishes[index].food.course)
   hunger -= @dishes[index].pass(minute, place, min(share, hunger))
 }
 
-// Picks an empty spot in front of a household. If there isn't one, the dish is squeezed in anyway.
+// Picks an empty spot in front of a household, in the first lane that has one.
 fn Supper.find_room(edit self, house: House) -> Place {
-  var free: List<Seat> = List.filled_by(places_per_house, seat => seat)
-  for dish in @dishes {
-    taken = dish.last_stop().place
-    if taken.house == house { free.retain(seat => seat != taken.seat) }
+  claim result.house == house and every dish in @dishes { dish.last_stop().place != result }
+
+  for lane in Lane.all {
+    var free = List<Place>()
+    for seat in lane.first_seat..places_per_house {
+      place = Place { house, seat, lane }
+      if @dishes.all(dish => dish.last_stop().place != place) { free.push(place) }
+    }
+
+    if @rng.choice(free) is some(place) { return place }
   }
 
-  Place { house, seat: @rng.choice(free) else @rng.below(places_per_house) }
+  panic("no household ever has twenty-two dishes in front of it")
 }

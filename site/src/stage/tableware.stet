@@ -3,7 +3,7 @@ import ../art/food
 import ../art/neighbours
 import ../art/ribbons
 import ../art/shapes { Point, ease, xy }
-import ../art/street_plan { house_left, spot, tabletop }
+import ../art/street_plan { far_edge, house_left, spot }
 import ../rules/clock
 import ../rules/dishes { Dish }
 import ../rules/menu { Course }
@@ -51,7 +51,7 @@ view DishOnTable(dish: Dish, index: Size) {
   live art = food.dish(dish.recipe, dish.food)
 
   if @at is some(at) {
-    if at.y < tabletop - 10.0 {
+    if at.y < far_edge {
       for i, place in street_plan.places_beside(at.x) key i { <Arm place={place} dish_at={at}/> }
     }
     <g

@@ -1,7 +1,7 @@
 // How a dish moves between its stops. Its progress counts stops, so at 1.5 it's in the air halfway
 // from the second to the third.
 import ../art/shapes { Point, ease, mix }
-import ../art/street_plan { spot, tabletop }
+import ../art/street_plan { spot }
 import ../rules/dishes { Dish }
 
 const minutes_in_hand = 2
@@ -40,7 +40,8 @@ fn on_arc(dish: Dish, progress: F64, billow: F64) -> Point {
   (from, to) = (spot(dish.stops[leg].place), spot(dish.stops[min(leg + 1, last)].place))
   part = progress - F64(leg)
   rise = if from == to { 0.0 } else { max((part * half_turn).sin(), 0.0) }
-  Point { x: mix(from.x, to.x, part), y: tabletop - 124.0 * rise.sqrt() - 120.0 * billow * rise }
+  height = 124.0 * rise.sqrt() + 120.0 * billow * rise
+  Point { x: mix(from.x, to.x, part), y: mix(from.y, to.y, part) - height }
 }
 
 // Moves a replay's clock on by some real seconds. It hurries while the dish is standing still, but

@@ -1,3 +1,4 @@
+import ../art/street_plan { tabletop }
 import ../rules/places { Place }
 
 fn pot_passed_next_door() -> Dish {
