@@ -113,6 +113,14 @@ test "on a phone, every chart fits above its caption, and a dish can be tapped" 
   }
 }
 
+test "on a phone that's on its side, the clock doesn't cover a journey's title" {
+  tab = open_case(7)
+  tab.resize(667, 320)
+  tab.click(css("#tableware [data-dish='1']"))
+  tab.click(css("#stop-0 button"))
+  expect not tab.bounding_box(css("#clock")).overlaps(tab.bounding_box(css("#journey h2")))
+}
+
 test "nothing breaks under random use" {
   set_time_limit(3m)
   open_case(7).run_random_steps(40)
