@@ -121,6 +121,20 @@ test "on a phone that's on its side, the clock doesn't cover a journey's title" 
   expect not tab.bounding_box(css("#clock")).overlaps(tab.bounding_box(css("#journey h2")))
 }
 
+test "in any wide window, the clock and its button keep off the report and the charts' headings" {
+  set_time_limit(3m)
+  (width, height) = each((568, 300), (667, 320), (844, 350), (720, 600), (1280, 800))
+  tab = open_case(7)
+  tab.resize(width, height)
+  for scene in [Scene.title, :pots] {
+    read_to(tab, scene, eye_level: F64(height) / 2.0)
+    tags = tab.bounding_boxes(css("#tags > *"))
+    for text in tab.bounding_boxes(css("#report, figcaption")) {
+      expect tags.all(tag => not tag.overlaps(text) and tag.x + tag.width <= F64(width))
+    }
+  }
+}
+
 test "nothing breaks under random use" {
   set_time_limit(3m)
   open_case(7).run_random_steps(40)
