@@ -123,9 +123,21 @@
     inset: 0.4rem 0.4rem auto;
     justify-content: space-between;
   }
+}
 
+/* Beside the report, the tags have only the street's width. */
+@media (orientation: landscape) and ((max-width: 800px) or (max-height: 560px)) {
+  #tags {
+    inset: 0.4rem 0.4rem auto var(--column);
+    flex-wrap: wrap;
+    justify-content: end;
+    gap: 0.2rem;
+  }
+}
+
+@media (orientation: portrait), (max-width: 800px), (max-height: 560px) {
   #tags > :is(p, button) {
-    padding: 0.4rem 0.5rem;
+    padding: 0.4rem;
     font-size: 0.68rem;
   }
 }
