@@ -67,6 +67,9 @@ spec fn lists(clearances: [Clearance], household: Household) -> Bool {
 pub fn investigate(evening: Evening) -> Findings {
   claim result.cook == evening.culprit
 
+  // The reader may name anyone who isn't a false lead, so the right answer is always on offer.
+  claim not result.is_false_lead(evening.culprit.house)
+
   // The cook is never cleared, and no innocent household is left under suspicion.
   claim every cleared in result.false_leads + result.others { is_sound(cleared, evening) }
   claim every household in evening.households {
