@@ -6,7 +6,8 @@ more food than they had declared. This page is the official inquiry, in cut pape
 - **Scroll** to walk along Quince Street as the sun sets, and then to see the evidence.
 - **Tap any dish,** on the table or in a chart, to follow its journey. "Follow a dish" lists all 51,
   and works by keyboard. Escape, or scrolling on, returns to the report.
-- **Name the cook** when you're asked. Each of the three exhibits has a clue.
+- **Name the cook** when you're asked. Each of the three exhibits has a clue. Your answer lasts
+  until you close the tab, or open that case again from the end of a report.
 - **Open another case** at the end, or put `?seed=42` in the address. Seeds run from 1 to 9999.
 
 If your device asks for less motion, each scene is a still picture.
@@ -26,6 +27,7 @@ Node 22.15 or later, and its page tests need Chromium.
 - There are three hundred neighbours, in twelve households of different families.
 - Nobody eats from any dish before sunset.
 - No food appears in a dish or vanishes from it, and every dish ends the evening empty.
+- The supper never sets a dish down in a place that another dish has.
 - Each household eats exactly until it's full, which is at least a date, a helping and half a loaf
   a head.
 - Each household's parcels hold more dates, more cooking and more bread than its declared dishes did.
@@ -42,7 +44,7 @@ Node 22.15 or later, and its page tests need Chromium.
 **Proved of the story**
 
 - Only those whom the Inquiry clears are stamped, and only the false leads until the reader has
-  been asked.
+  been asked. That they do get their stamps is only tested.
 - Until the scene in which the ribbons are pulled, neither the story's camera nor its choice of
   window looks at who the cook is, even between scenes. This assumes four false leads, which is
   only tested.
@@ -53,7 +55,8 @@ They're about values. That the page asks for the right ones, and draws them, is 
 
 Nor do they say that a simulation finishes. Some things are checked as it runs, and would panic:
 that there's enough food to fill everyone and to send them home with more, that a dish's stops are
-in order, and that someone is left without an alibi. The next tests show that no evening panics.
+in order, that there's room for it on the table, and that someone is left without an alibi. The next
+tests show that no evening panics.
 
 **Tested on every one of the 9,999 evenings**
 
@@ -77,7 +80,11 @@ On generated evenings, the amounts and the dishes' routes are the same whoever t
   journeys and scrolling with motion on don't give her away early, and then the ribbons converge on
   her window.
 - Mostly on case 7: scrolling, following a dish, interrupting it, naming a cook, changing the case,
-  and a phone's screen.
+  and a phone's screen, held either way.
+- On cases 7 and 8: the reader's place survives resizing the window, Back, Forward and the register.
+  Tab never jumps to the answer. The reader's own answer survives a reload, Back and Forward.
+- On one or two evenings: each portion that went home, each dish on a crowded table, and six dishes
+  at the ends of crowded ribbons take their own taps.
 
 **Not promised**
 
@@ -85,6 +92,10 @@ The register gives each dish's kind from the start, so a keen reader can collect
 The whole report is one page, so a search of it finds the answer. The gossip about each suspect is
 written by hand, and isn't simulated. The towers of tubs are only roughly to scale, and a dish is
 drawn full however much is left. Nothing checks that the jokes are about generosity.
+
+Where ribbons end together, one dish may lie over another, which can still be followed by its ribbon
+or from the register. In a window that's wider than it's tall, but under about 570 pixels across,
+the captions crowd out the charts.
 
 ## Where things are
 
