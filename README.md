@@ -95,7 +95,8 @@ drawn full however much is left. Nothing checks that the jokes are about generos
 
 Where ribbons end together, one dish may lie over another, which can still be followed by its ribbon
 or from the register. In a window that's wider than it's tall, but under about 570 pixels across,
-the captions crowd out the charts.
+the captions crowd out the charts. After a reload, Back and Forward only know another case's place in
+pixels, so they land on a different scene if the window has changed size since.
 
 ## Where things are
 
