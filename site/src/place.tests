@@ -1,4 +1,5 @@
 // The answer is further down the same page, so only the reader may move the report on.
+import sim { always }
 import test_tabs { BrowserTab, css, wait }
 import ./reader { open_case, read_to }
 import ./story/script { Scene }
@@ -54,6 +55,40 @@ test "Back and Forward return to the same caption, even if the window has change
     wait(50ms)
     expect is_reading(tab, :invitation, eye_level)
   }
+}
+
+fn comes_back_to_the_question(tab: BrowserTab, go: fn()) -> Bool {
+  always(
+    () => tab.count(css(".beacon, .steam")) == 0 or tab.address() != "/?seed=8",
+    () => {
+      go()
+      wait(100ms)
+    },
+  )
+
+  tab.texts(css("figcaption b, .speech")) == ["The twelve kitchens"]
+    and is_reading(tab, :invitation, 330.0)
+}
+
+test "Back from another address returns to the question, though the window is now shorter" {
+  set_time_limit(2m)
+  tab = open_case(8)
+  read_to(tab, :invitation)
+  tab.visit("/?seed=9")
+  tab.resize(1280, 660)
+  expect comes_back_to_the_question(tab, () => tab.back())
+}
+
+test "Forward after a reload returns to the question, though the window is now shorter" {
+  set_time_limit(2m)
+  tab = open_case(7)
+  read_to(tab, :recommendations)
+  tab.click("Open the case")
+  read_to(tab, :invitation)
+  tab.back()
+  tab.reload()
+  tab.resize(1280, 660)
+  expect comes_back_to_the_question(tab, () => tab.forward())
 }
 
 test "a swipe beside the register doesn't move the report behind it" {
