@@ -1,4 +1,5 @@
 // The answer is further down the same page, so only the reader may move the report on.
+import random
 import sim { always }
 import test_tabs { BrowserTab, css, wait }
 import ./reader { open_case, read_to }
@@ -89,6 +90,88 @@ test "Forward after a reload returns to the question, though the window is now s
   tab.reload()
   tab.resize(1280, 660)
   expect comes_back_to_the_question(tab, () => tab.forward())
+}
+
+type Move = reload | back | forward | visit | open
+
+// The reader goes to a new scene between moves, and the window changes shape.
+test "however a case is come back to, it's at the scene where it was left" {
+  set_time_limit(5m)
+  var rng = random.new(each(1, 2, 3))
+  var history: List<Int> = [7], at = 0, left_at = Map<Int, Scene>()
+  tab = open_case(7)
+  for _ in 0..14 {
+    eye_level = resize(tab, windows[rng.below(windows.size)])
+    scene = Scene.all[rng.between(1, Scene.all.size - 2)]
+    read_to(tab, scene, eye_level: eye_level)
+    left_at[history[at]] = scene
+
+    (move, seed) = (Move.all[rng.below(Move.all.size)], rng.between(7, 9))
+    match move {
+      :back if at > 0 => {
+        tab.back()
+        at -= 1
+      }
+      :forward if at + 1 < history.size => {
+        tab.forward()
+        at += 1
+      }
+      :visit | :open if seed != history[at] => {
+        if move == :visit {
+          tab.visit("/?seed={seed}")
+        } else {
+          open_from_the_end(tab, seed, eye_level)
+          left_at[history[at]] = :recommendations
+          left_at[seed] = :title
+        }
+
+        at += 1
+        history.truncate(at)
+        history.push(seed)
+      }
+      else => tab.reload()
+    }
+
+    wait(100ms)
+    expect scene_in_sight(tab, eye_level) == (left_at.get(history[at]) else Scene.title)
+  }
+}
+
+fn scene_in_sight(tab: BrowserTab, eye_level: F64) -> Scene {
+  Scene.all[tab.bounding_boxes(css("section")).count(box => box.y + box.height <= eye_level)]
+}
+
+fn open_from_the_end(tab: BrowserTab, seed: Int, eye_level: F64) {
+  read_to(tab, :recommendations, eye_level: eye_level)
+  tab.type("Case number", "{seed}")
+  tab.press("enter")
+}
+
+test "Back to the end of the same case stays where the reader has got to since" {
+  tab = open_case(7)
+  tab.visit("/")
+  open_from_the_end(tab, 1446, 400.0)
+  read_to(tab, :pots)
+  tab.back()
+  wait(100ms)
+  expect tab.address() == "/" and is_reading(tab, :pots, 400.0)
+}
+
+test "a case whose latest place couldn't be saved starts at its title after a reload" {
+  tab = open_case(7)
+  read_to(tab, :finding)
+  tab.set_storage_full(true)
+  read_to(tab, :pots)
+  tab.reload()
+  wait(100ms)
+  expect tab.bounding_box(css("#report")).y == 0.0 and tab.has_text(css("#clock"), "17:30")
+}
+
+test "a new tab starts at the title" {
+  read_to(open_case(7), :invitation)
+  tab = open_case(7)
+  wait(100ms)
+  expect tab.bounding_box(css("#report")).y == 0.0 and tab.has_text(css("#clock"), "17:30")
 }
 
 test "a swipe beside the register doesn't move the report behind it" {
