@@ -9,6 +9,9 @@ more food than they had declared. This page is the official inquiry, in cut pape
 - **Name the cook** when you're asked. Each of the three exhibits has a clue. Your answer lasts
   until you close the tab, or open that case again from the end of a report.
 - **Open another case** at the end, or put `?seed=42` in the address. Seeds run from 1 to 9999.
+- **Come back to a case,** by Back, Forward, a reload or its address, and you're at the scene where
+  you last left it in that tab, whatever has happened to the window. "Open the case" and a new tab
+  start at the title, and so does a case whose place the page can't know.
 
 If your device asks for less motion, each scene is a still picture.
 
@@ -81,8 +84,9 @@ On generated evenings, the amounts and the dishes' routes are the same whoever t
   her window.
 - Mostly on case 7: scrolling, following a dish, interrupting it, naming a cook, changing the case,
   and a phone's screen, held either way.
-- On cases 7 and 8: the reader's place survives resizing the window, Back, Forward and the register.
-  Tab never jumps to the answer. The reader's own answer survives a reload, Back and Forward.
+- On cases 7 to 9: the reader's place survives resizing the window, Back, Forward, a reload, another
+  address and the register. Tab never jumps to the answer. The reader's own answer survives a reload,
+  Back and Forward.
 - On one or two evenings: each portion that went home, each dish on a crowded table, and six dishes
   at the ends of crowded ribbons take their own taps.
 
@@ -95,8 +99,7 @@ drawn full however much is left. Nothing checks that the jokes are about generos
 
 Where ribbons end together, one dish may lie over another, which can still be followed by its ribbon
 or from the register. In a window that's wider than it's tall, but under about 570 pixels across,
-the captions crowd out the charts. After a reload, Back and Forward only know another case's place in
-pixels, so they land on a different scene if the window has changed size since.
+the captions crowd out the charts.
 
 ## Where things are
 

@@ -13,6 +13,11 @@ main.returning {
   padding-bottom: 10000vh;
 }
 
+/* That offset may be at the answer, which mustn't show even for a frame. */
+.returning #report {
+  opacity: 0;
+}
+
 #report > section {
   display: grid;
   grid-template-columns: minmax(0, 1fr);

@@ -3,11 +3,13 @@ import page { Rect }
 import ../rules/seeds { Seed }
 import ../story/camera { Frame }
 import ../story/script { Scene }
+import ./bookmarks
 import ./case_file
 
 pub var frame = Frame { width: 1280.0, height: 800.0, left: 440.0 }
 pub var prefers_stillness = false
-pub var is_returning = false
+pub var is_returning = true
+var times_returned = 0
 
 // Each case has its own place, so one case is never drawn at the place that another had reached.
 var places = Map<Seed, F64>()
@@ -20,19 +22,20 @@ pub live scene = script.scene_at(@position)
 
 // A browser keeps its place in pixels, which is another scene once the window has changed size.
 task keep_place {
-  restart on case_file.tonight.seed
+  restart on case_file.tonight.seed, @times_returned
 
-  @is_returning = @places.has(case_file.tonight.seed)
+  seed = case_file.tonight.seed
+  if not @places.has(seed) { @places[seed] = bookmarks.find(seed) }
+  @is_returning = true
   await next_draw()
+  measure(is_displaced: true)
 
-  // After Back or Forward, the router does its own scrolling until the end of the next frame.
-  if @is_returning {
+  // The router does its own scrolling until the end of the next frame.
+  for _ in 0..2 {
     _ = await Window.next_frame()
     measure(is_displaced: true)
-    _ = await Window.next_frame()
   }
 
-  measure(is_displaced: @is_returning)
   @is_returning = false
   loop {
     (window, report) = (Window.size(), report_size())
@@ -43,9 +46,32 @@ task keep_place {
   }
 }
 
+// Back and Forward can lead to another address of the same case.
+task notice_history {
+  loop {
+    await Window.wait_for(["popstate"])
+    @times_returned += 1
+  }
+}
+
+// A browser may put the page aside and bring it back, and the bookmarks may have moved meanwhile.
+task notice_revival {
+  loop {
+    await Window.wait_for(["pagehide"])
+    await Window.wait_for(["pageshow"])
+    @places.clear()
+    @times_returned += 1
+  }
+}
+
 pub fn start_over(seed: Seed) {
-  _ = @places.swap_remove(seed)
+  mark_place(seed, 0.0)
   Window.scroll("html", 0, 0)
+}
+
+fn mark_place(seed: Seed, place: F64) {
+  @places[seed] = place
+  bookmarks.save(seed, place)
 }
 
 fn report_size() -> (F64, F64)? { page.rect("#report").map(box => (box.width, box.height)) }
@@ -70,13 +96,17 @@ fn measure(is_displaced: Bool) {
   if is_displaced {
     return_to_place(report, eye_level)
   } else {
-    @places[case_file.tonight.seed] = position_at(eye_level)
+    mark_place(case_file.tonight.seed, position_at(eye_level))
   }
 }
 
 fn return_to_place(report: Rect, eye_level: F64) {
+  if @scrolled_to == 0.0 { return Window.scroll("html", 0, 0) }
   box = page.rect("#scene-{@scene.name}") else return
-  depth = box.y - report.y + (@scrolled_to - F64(Int(@scene)) + 0.5) * box.height
+
+  // Rounding to a whole pixel mustn't cross into another scene.
+  into_scene = (@scrolled_to - F64(Int(@scene)) + 0.5) * box.height
+  depth = box.y - report.y + into_scene.clamp(1.0, box.height - 1.0)
   Window.scroll("html", 0, (depth - eye_level).round().to_int() else panic("a page is finite"))
 }
 
