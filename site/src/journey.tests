@@ -144,3 +144,19 @@ test "going back to another evening ends a journey that's playing" {
   wait(100ms)
   expect tab.count(css("#journey")) == 0
 }
+
+fn shows_its_stop(tab: BrowserTab) -> Bool {
+  (list, stop) = (tab.bounding_box(css(".custody")), tab.bounding_box(css("[aria-current]")))
+
+  // A list scrolls by whole pixels.
+  list.y - 1.0 < stop.y and stop.y + stop.height < list.y + list.height + 1.0
+}
+
+test "with less motion, a journey's last stop is in sight in a short window" {
+  tab = open_case(1446)
+  tab.resize(800, 380)
+  tab.click("Follow a dish")
+  tab.click("Nana Emina’s burek")
+  expect tab.texts(css("[aria-current] :is(time, b)")) == ["20:45", "No. 12"]
+  expect time_shown(tab) == "20:45" and shows_its_stop(tab)
+}
