@@ -160,3 +160,19 @@ test "with less motion, a journey's last stop is in sight in a short window" {
   expect tab.texts(css("[aria-current] :is(time, b)")) == ["20:45", "No. 12"]
   expect time_shown(tab) == "20:45" and shows_its_stop(tab)
 }
+
+test "the pictured stop is in sight whenever a journey opens, even the one that's already open" {
+  set_time_limit(3m)
+  (width, height) = each((800, 380), (568, 300), (390, 700))
+  tab = open_case(7, is_still: each(true, false))
+  tab.resize(width, height)
+  for row in [2, 40, 40] {
+    tab.click("Follow a dish")
+    tab.click(css(".register tbody tr:nth-child({row}) button"))
+    expect shows_its_stop(tab)
+
+    away = if tab.count(css("#stop-0 [aria-current]")) == 1 { 900.0 } else { -900.0 }
+    tab.scroll_by(css(".custody"), 0.0, away)
+    expect not shows_its_stop(tab)
+  }
+}
