@@ -13,7 +13,8 @@ more food than they had declared. This page is the official inquiry, in cut pape
   you last left it in that tab, whatever has happened to the window. "Open the case" and a new tab
   start at the title, and so does a case whose place the page can't know.
 
-If your device asks for less motion, each scene is a still picture.
+If your device asks for less motion, each scene is a still picture, and a journey opens at its last
+stop. Either way, its list opens with the pictured stop in sight.
 
 It's written in Stet, whose pages are experimental, and has only been tried in Chromium. It needs
 Node 22.15 or later, and its page tests need Chromium.

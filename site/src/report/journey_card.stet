@@ -20,9 +20,9 @@ pub view JourneyCard(dish: Dish) {
   live reached = dish.stops.find_last_where(stop => stop.minute <= viewpoint.whole_minute)
 
   task keep_stop_in_sight {
-    restart on @reached
+    restart on @reached, journey.times_begun, viewpoint.frame
 
-    if journey.is_playing and @reached is some(index) { Window.scroll_into_view("stop-{index}") }
+    if @reached is some(index) { Window.scroll_into_view("stop-{index}") }
   }
 
   <aside id="journey" class="caption" aria-label="A dish’s journey" tabindex="-1" autofocus>

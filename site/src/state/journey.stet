@@ -9,6 +9,7 @@ import ./viewpoint
 pub var followed: Size? = none
 pub var minute = 0.0
 pub var is_playing = false
+pub var times_begun = 0
 var began_at = 0.0
 
 pub live dish: Dish? = @followed.map(index => case_file.tonight.dishes[index])
@@ -17,6 +18,7 @@ pub fn follow(index: Size) {
   viewpoint.glide()
   chosen = case_file.tonight.dishes[index]
   @followed = index
+  @times_begun += 1
   @began_at = reading.scrolled_to
   @is_playing = not reading.prefers_stillness
   @minute = F64(if @is_playing { chosen.first_stop().minute } else { chosen.last_stop().minute })
