@@ -88,6 +88,8 @@ On generated evenings, the amounts and the dishes' routes are the same whoever t
 - On cases 7 to 9: the reader's place survives resizing the window, Back, Forward, a reload, another
   address and the register. Tab never jumps to the answer. The reader's own answer survives a reload,
   Back and Forward.
+- On two evenings with the widest figures, in seven windows: each figure over the dates and the bread
+  is above its own bar, and clear of the bars, the other figures and the legend.
 - On one or two evenings: each portion that went home, each dish on a crowded table, and six dishes
   at the ends of crowded ribbons take their own taps.
 

@@ -15,9 +15,10 @@ pub fn Plot.column(self, house: House) -> F64 { @place(Point { x: house_middle(h
 pub fn Plot.column_width(self) -> F64 { house_width / camera.overview(@frame).pixel }
 pub fn Plot.is_cramped(self) -> Bool { @column_width() < 52.0 }
 
-// The heading and the key go above this.
+// The heading and the key go above this. They take another line in a narrow sky.
 pub fn Plot.top(self) -> F64 {
-  if @frame.height < 560.0 { 112.0 } else { 150.0 }
+  if @frame.height >= 560.0 { return 150.0 }
+  if @frame.clear_width() < 320.0 { 126.0 } else { 112.0 }
 }
 
 pub fn Plot.base(self) -> F64 { @place(Point { x: 0.0, y: above_the_roofs }).y - 8.0 }

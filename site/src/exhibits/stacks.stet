@@ -28,11 +28,25 @@ fn Cell.room(self, first: Int, count: Size) -> Text {
   cells.join("")
 }
 
+fn Cell.bar_height(self, items: Int) -> F64 { @height * F64(items.ceil_div(@across)) }
+
+fn bar_width(plot: Plot) -> F64 { plot.column_width() * 0.36 }
+fn digit_width(plot: Plot) -> F64 { plot.font_size() * 0.53 }
+
+// If a figure may be wider than its bar, a household's two go on separate lines, above both bars.
+fn has_thin_bars(plot: Plot) -> Bool { bar_width(plot) < 3.0 * digit_width(plot) }
+
+fn extra_line(plot: Plot) -> F64 {
+  if has_thin_bars(plot) { plot.font_size() * 1.3 } else { 0.0 }
+}
+
 fn cell_for(plot: Plot, course: Course, tallest: Int) -> Cell {
   across = if course == :dates { 2 } else { 1 }
-  width = plot.column_width() * 0.36 / F64(across)
-  Cell { width, height: min(plot.height() / F64(tallest.ceil_div(across)), width), across }
+  (width, room) = (bar_width(plot) / F64(across), plot.height() - extra_line(plot))
+  Cell { width, height: min(room / F64(tallest.ceil_div(across)), width), across }
 }
+
+fn total(portions: [Portion]) -> Int { portions.sum(portion => portion.amount) }
 
 pub view Stacks(plot: Plot, course: Course, shows_home: Bool) {
   live dishes = case_file.tonight.dishes
@@ -45,12 +59,16 @@ pub view Stacks(plot: Plot, course: Course, shows_home: Bool) {
   half = plot.column_width() * 0.195
 
   for house in 0..house_count {
+    declared = books.declared_by(@dishes, house, course)
+    home = books.carried_home_by(@dishes, house, course)
+    to_clear = total(if shows_home and has_thin_bars(plot) { home } else { declared })
     <g
       class="bar declared"
       data-house={house}
       transform="translate({plot.column(house) - half} {plot.base()})"
     >
-      <Bar portions={books.declared_by(@dishes, house, course)} cell={@cell}/>
+      <Bar portions={declared} cell={@cell}/>
+      <Figure plot={plot} amount={total(declared)} rise={@cell.bar_height(to_clear)} inward={1.0}/>
       <path d={bowl(0.0, 0.0, half, half * 0.4)} fill={paper.blue}/>
     </g>
     if shows_home {
@@ -59,7 +77,13 @@ pub view Stacks(plot: Plot, course: Course, shows_home: Bool) {
         data-house={house}
         transform="translate({plot.column(house) + half} {plot.base()})"
       >
-        <Bar portions={books.carried_home_by(@dishes, house, course)} cell={@cell}/>
+        <Bar portions={home} cell={@cell}/>
+        <Figure
+          plot={plot}
+          amount={total(home)}
+          rise={@cell.bar_height(total(home)) + extra_line(plot)}
+          inward={-1.0}
+        />
         <path d={tub(half)} fill={paper.cream}/>
       </g>
     }
@@ -71,10 +95,8 @@ fn tub(half: F64) -> Text {
 }
 
 view Bar(portions: [Portion], cell: Cell) {
-  total = portions.sum(portion => portion.amount)
-
   for i, portion in portions key portion.dish {
-    below = portions[..i].sum(earlier => earlier.amount)
+    below = total(portions[..i])
     <g
       class="dish"
       role="presentation"
@@ -87,7 +109,13 @@ view Bar(portions: [Portion], cell: Cell) {
       }
     </g>
   }
-  <text class="figure" y={-cell.height * F64(total.ceil_div(cell.across)) - 6.0}>{total}</text>
+}
+
+// A figure that overhangs its bar does so inward, away from the household next door.
+view Figure(plot: Plot, amount: Int, rise: F64, inward: F64) {
+  overhang = max(digit_width(plot) * F64("{amount}".size) - bar_width(plot), 0.0)
+
+  <text class="figure" x={inward * overhang / 2.0} y={-rise - 6.0}>{amount}</text>
 }
 
 view Item(kind: Food, number: Int, cell: Cell) {
