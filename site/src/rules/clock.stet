@@ -8,6 +8,9 @@ pub const supper = 19 * 60
 
 // From here on, dishes only go to those who still have room.
 pub const last_call = 20 * 60 + 30
+
+// The tubs come out, and all that's left goes into them.
+pub const packing = 20 * 60 + 52
 pub const home_time = 21 * 60
 
 pub fn time_text(minute: Int) -> Text { "{minute / 60}:{(minute % 60).zero_pad(2)}" }

@@ -6,6 +6,7 @@ import ../art/shapes { Point, ease, xy }
 import ../art/street_plan { far_edge, house_left, spot }
 import ../rules/clock
 import ../rules/dishes { Dish }
+import ../rules/fullness { fullness_at }
 import ../rules/menu { Course }
 import ../rules/places { House, Place, house_count }
 import ../state/case_file
@@ -18,8 +19,8 @@ import ./secret_kitchen { WayOut }
 
 const items_per_tub = 7
 
-live is_packing = viewpoint.whole_minute >= clock.home_time - 8
-live ribbon_opacity = 1.0 - ease(viewpoint.minute, F64(clock.last_call), F64(clock.home_time - 8))
+live is_packing = viewpoint.whole_minute >= clock.packing
+live ribbon_opacity = 1.0 - ease(viewpoint.minute, F64(clock.last_call), F64(clock.packing))
 
 pub view Tableware() {
   if journey.dish is some(followed) {
@@ -48,6 +49,7 @@ view Trail(dish: Dish, length: F64) {
 view DishOnTable(dish: Dish, index: Size) {
   live at =
     passing.progress_at(dish, viewpoint.minute).map(travelled => passing.position(dish, travelled))
+  live fullness = fullness_at(dish, viewpoint.whole_minute)
   live art = food.dish(dish.recipe, dish.food)
 
   if @at is some(at) {
@@ -60,6 +62,7 @@ view DishOnTable(dish: Dish, index: Size) {
       class.followed={journey.followed == index}
       on.click={journey.follow(index)}
       data-dish={index}
+      data-fullness={@fullness}
       transform="translate({at.x} {at.y}) scale(1.12)"
     >
       <circle class="halo" cy="-20" r="32"/>
