@@ -16,7 +16,7 @@ fn check_dishes(evening: Evening) {
   for dish in evening.dishes {
     maker = evening.households[dish.declared_by else evening.culprit.house]
     expect dish.food == maker.family.food(dish.food.course)
-    expect dish.stops.size > 1 and dish.last_stop().minute < clock.home_time
+    expect dish.stops.size > 1 and dish.last_stop().minute < clock.packing
     expect dish.carried_home() > 0
   }
 }
@@ -102,4 +102,27 @@ test "the captions' fixed words are true of every evening that there is" {
     check_window_captions(evening)
     check_chart_captions(evening)
   }
+}
+
+// A case's address can be shared, so its evening must never change.
+test "every evening's cook, amounts, times and routes are as they were first published" {
+  set_time_limit(10m)
+  var hash: u64 = 0
+  for seed in 1..=seeds.last_seed {
+    evening = Evening(seed)
+    var facts: List<Int> = [Int(evening.culprit.family), evening.culprit.house]
+    for dish in evening.dishes {
+      facts.extend([Int(dish.recipe), Int(dish.food), dish.amount])
+      for stop in dish.stops {
+        place = stop.place
+        facts.extend([stop.minute, place.house, place.seat, Int(place.lane), stop.eaten])
+      }
+
+      for parcel in dish.parcels { facts.extend([parcel.house, parcel.amount]) }
+    }
+
+    for fact in facts { hash = hash *% 1_000_003 +% u64(fact) }
+  }
+
+  expect hash == 8953743795856193603
 }
