@@ -13,6 +13,12 @@ more food than they had declared. This page is the official inquiry, in cut pape
   you last left it in that tab, whatever has happened to the window. "Open the case" and a new tab
   start at the title, and so does a case whose place the page can't know.
 
+A dish on the table, or in a journey, is drawn by what's left in it at the minute on the clock. It's
+full with over two thirds of what it came with, half with over a third, and has a little with
+anything less. It's empty from 20:52, when the tubs appear. A pot or a tagine keeps its lid on until
+then. Dishes in the charts are always drawn full, since they carry the clues, and so are the two pots
+on the cook's sill.
+
 If your device asks for less motion, each scene is a still picture, and a journey opens at its last
 stop. Either way, its list opens with the pictured stop in sight.
 
@@ -47,6 +53,8 @@ Node 22.15 or later, and its page tests need Chromium.
 
 **Proved of the story**
 
+- A dish counts as full, half, a little or empty by exactly those thirds. None counts as eaten from
+  before sunset, refills, or counts as empty while it still holds food.
 - Only those whom the Inquiry clears are stamped, and only the false leads until the reader has
   been asked. That they do get their stamps is only tested.
 - Until the scene in which the ribbons are pulled, neither the story's camera nor its choice of
@@ -69,6 +77,8 @@ tests show that no evening panics.
   before 19:00, each declared dish starts at its own door, and 4 plates, 8 pots and 3 baskets come
   through the window.
 - The twelve households' books add up to the street's.
+- All eating is over before the tubs appear, and every dish has something left to put in them.
+- The cooks, amounts, times and routes haven't changed since they were published.
 
 On generated evenings, the amounts and the dishes' routes are the same whoever the cook is.
 
@@ -88,6 +98,8 @@ On generated evenings, the amounts and the dishes' routes are the same whoever t
 - On cases 7 to 9: the reader's place survives resizing the window, Back, Forward, a reload, another
   address and the register. Tab never jumps to the answer. The reader's own answer survives a reload,
   Back and Forward.
+- Mostly on case 1446: dishes are drawn by what's left in them, are all emptied as the tubs appear,
+  and can still be tapped.
 - On two evenings with the widest figures, in seven windows: each figure over the dates and the bread
   is above its own bar, and clear of the bars, the other figures and the legend.
 - On one or two evenings: each portion that went home, each dish on a crowded table, and six dishes
@@ -97,8 +109,8 @@ On generated evenings, the amounts and the dishes' routes are the same whoever t
 
 The register gives each dish's kind from the start, so a keen reader can collect the clues early.
 The whole report is one page, so a search of it finds the answer. The gossip about each suspect is
-written by hand, and isn't simulated. The towers of tubs are only roughly to scale, and a dish is
-drawn full however much is left. Nothing checks that the jokes are about generosity.
+written by hand, and isn't simulated. The towers of tubs are only roughly to scale. Nothing checks
+that the jokes are about generosity.
 
 Where ribbons end together, one dish may lie over another, which can still be followed by its ribbon
 or from the register. In a window that's wider than it's tall, but under about 570 pixels across,

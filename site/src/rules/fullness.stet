@@ -6,16 +6,28 @@ import ./dishes { Dish }
 pub type Fullness = empty | little | half | full
 
 pub fn fullness_at(dish: Dish, minute: Int) -> Fullness {
-  spec left = left_at(dish, minute)
-  claim (result == :full) == (3 * left > 2 * dish.amount)
-  claim (result == :half) == (dish.amount < 3 * left <= 2 * dish.amount)
-  claim (result == :little) == (0 < 3 * left <= dish.amount)
-  claim (result == :empty) == (left == 0)
+  spec held = still_to_go(dish, minute)
+  claim (result == :full) == (3 * held > 2 * dish.amount)
+  claim (result == :half) == (dish.amount < 3 * held <= 2 * dish.amount)
+  claim (result == :little) == (0 < 3 * held <= dish.amount)
+  claim (result == :empty) == (held == 0)
 
-  :full
+  left = left_at(dish, minute)
+  if left == 0 { return :empty }
+  if 3 * left <= dish.amount { return :little }
+  if 3 * left <= 2 * dish.amount { :half } else { :full }
+}
+
+// What a dish holds is all that has yet to leave it.
+spec fn still_to_go(dish: Dish, minute: Int) -> Int {
+  to_eat = dish.stops.sum(stop => if stop.minute > minute { stop.eaten } else { 0 })
+  to_pack = if minute < clock.packing { dish.parcels.sum(parcel => parcel.amount) } else { 0 }
+  to_eat + to_pack + dish.left
 }
 
 fn left_at(dish: Dish, minute: Int) -> Int {
+  claim result == still_to_go(dish, minute)
+
   eaten = dish.stops.sum(stop => if stop.minute <= minute { stop.eaten } else { 0 })
   packed = if minute >= clock.packing { dish.carried_home() } else { 0 }
   dish.amount - eaten - packed

@@ -50,7 +50,7 @@ view DishOnTable(dish: Dish, index: Size) {
   live at =
     passing.progress_at(dish, viewpoint.minute).map(travelled => passing.position(dish, travelled))
   live fullness = fullness_at(dish, viewpoint.whole_minute)
-  live art = food.dish(dish.recipe, dish.food)
+  live art = food.dish(dish.recipe, dish.food, fullness: @fullness)
 
   if @at is some(at) {
     if at.y < far_edge {
