@@ -52,3 +52,57 @@ test "at 300%, the reader can read the title, see the dates and the kitchens, an
   expect tab.is_visible("You have named Lalla Zohra. Read on.")
   expect tab.count(css("#tableware .stamp")) == 4
 }
+
+// The smallest window, a nearly square one, a long strip, and some on either side of 568 by 300.
+fn open_in_each_window(is_still: Bool = true) -> BrowserTab {
+  (width, height) = each(
+    (400, 240),
+    (401, 400),
+    (567, 560),
+    (568, 299),
+    (1200, 240),
+    (568, 300),
+    (640, 300),
+    (568, 560),
+    (1200, 320),
+  )
+  tab = open_case(7, is_still: is_still)
+  tab.resize(width, height)
+  tab
+}
+
+test "in any wide window, each chart can be seen whole, with its legend" {
+  set_time_limit(5m)
+  tab = open_in_each_window()
+  for scene in [
+    Scene.dates_declared, :dates_counted, :ribbons, :pots, :bread, :invitation, :elimination,
+    :loose_ends, :accounts,
+  ] {
+    expect scroll_until(tab, scene, () => shows_whole_chart(tab))
+    expect numbers(tab, "#exhibit > svg > g > .figure") == List.filled_by(12, i => i + 1)
+    if scene == :invitation {
+      expect tab.bounding_boxes(css(".tag [data-food=flatbread]")).all(loaf => loaf.width >= 9.0)
+    }
+  }
+}
+
+test "in any wide window, each caption can be scrolled clear of the clock, and fits across" {
+  set_time_limit(2m)
+  tab = open_in_each_window()
+  (window, tags) = (tab.bounding_box(css("#stage")), tab.bounding_boxes(css("#tags > *")))
+  expect not tab.overflows_horizontally(css("html, .caption"))
+  expect tags.all(tag => tag.y + tag.height < window.height / 4.0)
+  for caption in tab.bounding_boxes(css(".caption")) {
+    expect caption.y >= 0.0 and tags.all(tag => not tag.overlaps(caption))
+  }
+}
+
+test "in any wide window, a journey shows its dish, its stop and its buttons" {
+  set_time_limit(2m)
+  tab = open_in_each_window()
+  tab.click("Follow a dish")
+  tab.click("Ayeeyo Hodan’s basket of bread")
+  expect is_in_the_clear(tab, ".followed", "#journey, #tags")
+  expect is_in_the_clear(tab, "#journey > *", "#tags")
+  expect is_in_the_clear(tab, "[aria-current]", "#journey :is(h2, .row)")
+}
