@@ -19,6 +19,10 @@ anything less. It's empty from 20:52, when the tubs appear. A pot or a tagine ke
 then. Dishes in the charts are always drawn full, since they carry the clues, and so are the two pots
 on the cook's sill.
 
+The smallest wide window is **400 by 240**. In one that's under 568 across or under 300 high, as when
+you zoom in, each picture and its caption take turns as you scroll. Where the bars are too thin for
+their figures, as on a phone, a household's two figures stand above both of its bars.
+
 If your device asks for less motion, each scene is a still picture, and a journey opens at its last
 stop. Either way, its list opens with the pictured stop in sight.
 
@@ -100,8 +104,11 @@ On generated evenings, the amounts and the dishes' routes are the same whoever t
   Back and Forward.
 - Mostly on case 1446: dishes are drawn by what's left in them, are all emptied as the tubs appear,
   and can still be tapped.
-- On two evenings with the widest figures, in seven windows: each figure over the dates and the bread
-  is above its own bar, and clear of the bars, the other figures and the legend.
+- On case 7, in nine small wide windows from 400 by 240 up: each caption fits and clears the clock,
+  each chart can be seen with its legend, and a journey shows its dish. On case 1446, the cook can be
+  named in the smallest.
+- On two evenings with the widest figures, in eight windows: each figure over the dates and the
+  bread is above its own bar, and clear of the bars, the other figures and the legend.
 - On one or two evenings: each portion that went home, each dish on a crowded table, and six dishes
   at the ends of crowded ribbons take their own taps.
 
@@ -113,8 +120,7 @@ written by hand, and isn't simulated. The towers of tubs are only roughly to sca
 that the jokes are about generosity.
 
 Where ribbons end together, one dish may lie over another, which can still be followed by its ribbon
-or from the register. In a window that's wider than it's tall, but under about 570 pixels across,
-the captions crowd out the charts.
+or from the register.
 
 ## Where things are
 

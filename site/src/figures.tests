@@ -29,7 +29,7 @@ test "on a phone, the declared figures don't touch the taller bars beside them" 
 }
 
 const windows: List<(Int, Int)> = [
-  (320, 568), (390, 800), (568, 300), (667, 320), (800, 380), (900, 600), (1280, 800),
+  (320, 568), (390, 800), (400, 240), (568, 300), (667, 320), (800, 380), (900, 600), (1280, 800),
 ]
 
 // Case 4646 has the tallest bar of all, and 8984 has three bars of over 99 dates.

@@ -17,7 +17,8 @@ test "making the window shorter doesn't skip from the question to the answer" {
 
 // A laptop, its window halved and zoomed, and a phone and a tablet held each way.
 const windows: List<(Int, Int)> = [
-  (640, 800), (1024, 640), (390, 750), (750, 340), (820, 1100), (1180, 750), (1280, 800),
+  (640, 800), (1024, 640), (426, 266), (390, 750), (750, 340), (820, 1100), (1180, 750),
+  (1280, 800),
 ]
 
 // Returns the height in the window at which captions are then read.

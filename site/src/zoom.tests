@@ -16,9 +16,14 @@ fn is_within(box: BoundingBox, window: BoundingBox) -> Bool {
 }
 
 fn shows_whole_chart(tab: BrowserTab) -> Bool {
-  tab.count(css("#exhibit")) == 1
+  if tab.count(css("#exhibit")) == 0 { return false }
+  (window, chart) = (tab.bounding_box(css("#stage")), tab.bounding_box(css("#exhibit > svg > g")))
+
+  // A dish at the very end of the table may put its halo or its handle over the window's edge.
+  marks = tab.bounding_boxes(css("#exhibit :is(text, .bar, .ribbon, .knot, .tag, .balance)"))
+  marks.all(mark => is_within(mark, window))
+    and tab.bounding_boxes(css(".caption, #tags, figcaption")).all(box => not box.overlaps(chart))
     and is_in_the_clear(tab, "figcaption", ".caption, #tags")
-    and is_in_the_clear(tab, "#exhibit > svg > g", ".caption, #tags, figcaption")
 }
 
 // Goes through a scene a little at a time, and returns false if what's wanted never shows.
@@ -54,7 +59,7 @@ test "at 300%, the reader can read the title, see the dates and the kitchens, an
 }
 
 // The smallest window, a nearly square one, a long strip, and some on either side of 568 by 300.
-fn open_in_each_window(is_still: Bool = true) -> BrowserTab {
+fn open_in_each_window() -> BrowserTab {
   (width, height) = each(
     (400, 240),
     (401, 400),
@@ -66,7 +71,7 @@ fn open_in_each_window(is_still: Bool = true) -> BrowserTab {
     (568, 560),
     (1200, 320),
   )
-  tab = open_case(7, is_still: is_still)
+  tab = open_case(7)
   tab.resize(width, height)
   tab
 }

@@ -133,6 +133,11 @@
     justify-content: end;
     gap: 0.2rem;
   }
+
+  /* A second row would cover the chart's heading. */
+  main:has(#exhibit) #tags {
+    flex-wrap: nowrap;
+  }
 }
 
 @media (orientation: portrait), (max-width: 800px), (max-height: 560px) {

@@ -25,12 +25,16 @@ pub view Balances(plot: Plot) {
 
   scale = min(
     plot.column_width() * 4.0 / if plot.is_cramped() { 252.0 } else { 276.0 },
-    plot.height() / 380.0,
+    plot.headroom() / 380.0,
   )
 
   for i, course in Course.all key i {
     x = plot.column(4 * i + 1) + plot.column_width() / 2.0
-    <g class="balance" data-course={course} transform="translate({x} {plot.base()}) scale({scale})">
+    <g
+      class="balance"
+      data-course={course}
+      transform="translate({x} {plot.footing()}) scale({scale})"
+    >
       <text class="figure" y={beam_level - 46.0} font-size="24">{course.many}</text>
       <Balance course={course} counted={@weighing.part}/>
     </g>

@@ -107,9 +107,11 @@ view Chart(title: Str, note: Str, foods: List<Food> = [], children: view()) {
 }
 
 view HouseLabels() {
+  y = @sky.frame.height - if @sky.frame.is_small { 5.0 } else { 25.0 }
+
   for household in case_file.tonight.households {
     x = @sky.column(household.house)
-    <text class="figure" x={x} y={@sky.frame.height - 25.0}>{household.house + 1}</text>
+    <text class="figure" x={x} y={y}>{household.house + 1}</text>
     if not @sky.is_cramped() {
       <text class="surname" x={x} y={@sky.frame.height - 9.0}>{household.family.surname}</text>
     }

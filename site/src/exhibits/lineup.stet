@@ -14,12 +14,12 @@ import ./plot { Plot }
 const tag_height = 270.0
 
 pub view Lineup(plot: Plot) {
-  scale = min(plot.column_width() / 64.0, plot.height() / (tag_height + 30.0))
-  slack = plot.height() - tag_height * scale
+  scale = min(plot.column_width() / 64.0, plot.headroom() / (tag_height + 30.0))
+  slack = plot.headroom() - tag_height * scale
 
   for household in case_file.tonight.households {
     (house, x) = (household.house, plot.column(household.house))
-    y = plot.base() - slack * if house % 2 == 0 { 0.42 } else { 0.54 }
+    y = plot.footing() - slack * if house % 2 == 0 { 0.42 } else { 0.54 }
     <line class="string" x1={x} x2={x} y1={y} y2={plot.base() + plot.column_width() * 0.45}/>
     <g
       class="tag"

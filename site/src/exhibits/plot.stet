@@ -17,11 +17,19 @@ pub fn Plot.is_cramped(self) -> Bool { @column_width() < 52.0 }
 
 // The heading and the key go above this. They take another line in a narrow sky.
 pub fn Plot.top(self) -> F64 {
+  if @frame.is_small { return 76.0 }
   if @frame.height >= 560.0 { return 150.0 }
   if @frame.clear_width() < 320.0 { 126.0 } else { 112.0 }
 }
 
 pub fn Plot.base(self) -> F64 { @place(Point { x: 0.0, y: above_the_roofs }).y - 8.0 }
 pub fn Plot.height(self) -> F64 { max(@base() - @top(), 40.0) }
+
+// In a small window, the line-up and the scales stand in front of the houses, to be legible.
+pub fn Plot.footing(self) -> F64 {
+  if @frame.is_small { @place(Point { x: 0.0, y: 0.0 }).y } else { @base() }
+}
+
+pub fn Plot.headroom(self) -> F64 { @height() + @footing() - @base() }
 
 pub fn Plot.font_size(self) -> F64 { (@column_width() * 0.22).clamp(9.5, 17.0) }

@@ -9,7 +9,7 @@ import ./suspects
 pub view Report() {
   <article id="report">
     for scene in Scene.all {
-      <section id="scene-{scene.name}">
+      <section id="scene-{scene.name}" class.on-foot={scene.on_foot}>
         <div class="caption"><Caption scene={scene}/></div>
       </section>
     }

@@ -82,16 +82,19 @@ fn measure(is_displaced: Bool) {
   report = page.rect("#report") else return
 
   // The style sheet puts the report beside the street in a wide window, and below it in a tall one.
+  // In a small, wide one it does neither.
   is_beside = report.width < stage.width * 0.75
+  is_below = Window.matches_media("(orientation: portrait)")
   @frame = Frame {
     width: stage.width,
     height: stage.height,
     left: if is_beside { report.width } else { 0.0 },
+    is_small: not is_beside and not is_below,
   }
 
   @prefers_stillness = Window.matches_media("(prefers-reduced-motion: reduce)")
 
-  report_top = if is_beside { 0.0 } else { stage.height }
+  report_top = if is_below { stage.height } else { 0.0 }
   eye_level = (report_top + F64(Window.size().1)) / 2.0
   if is_displaced {
     return_to_place(report, eye_level)

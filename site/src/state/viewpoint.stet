@@ -26,7 +26,7 @@ pub live has_sun_set = @whole_minute >= clock.sunset
 
 live aim: Camera = if journey.dish is some(dish)
     and passing.progress_at(dish, @minute) is some(progress) {
-  camera.close_up(@frame, passing.position(dish, progress).x)
+  camera.follow(@frame, passing.position(dish, progress).x)
 } else {
   script.camera_at(reading.position, @frame, case_file.findings)
 }

@@ -2,8 +2,9 @@
 import ../art/shapes { Point, mix }
 import ../art/street_plan { street_length }
 
-// The stage's size in pixels. Captions cover it as far as `left`.
-pub data Frame { width: F64, height: F64, left: F64 }
+// The stage's size in pixels. Captions cover it as far as `left`. In a wide window that `is_small`,
+// they take turns with it instead.
+pub data Frame { width: F64, height: F64, left: F64, is_small: Bool = false }
 
 pub fn Frame.clear_width(self) -> F64 { @width - @left }
 pub fn Frame.middle(self) -> F64 { @left + @clear_width() / 2.0 }
@@ -26,6 +27,13 @@ pub fn close_up(frame: Frame, x: F64) -> Camera {
   Camera { x, floor: 255.0, pixel: fit(frame, 560.0, 780.0) }
 }
 
+// Shows a dish on its journey. In a small window, the journey's card covers part of the clear area.
+pub fn follow(frame: Frame, x: F64) -> Camera {
+  card_width = if frame.is_small { min(frame.width * 0.6, 320.0) } else { 0.0 }
+  centred = close_up(frame, x)
+  Camera { ..centred, x: x - centred.pixel * card_width / 2.0 }
+}
+
 pub fn at_window(frame: Frame, x: F64) -> Camera {
   Camera { x, floor: 135.0, pixel: fit(frame, 400.0, 560.0) }
 }
@@ -33,7 +41,8 @@ pub fn at_window(frame: Frame, x: F64) -> Camera {
 // Shows the whole street along the foot of the stage, which leaves the sky for a chart.
 pub fn overview(frame: Frame) -> Camera {
   pixel = fit(frame, street_length * 1.1, 3600.0)
-  Camera { x: street_length * 0.485, floor: 230.0 + 44.0 * pixel, pixel }
+  room_for_labels = if frame.is_small { 16.0 } else { 44.0 }
+  Camera { x: street_length * 0.485, floor: 230.0 + room_for_labels * pixel, pixel }
 }
 
 pub fn Camera.toward(self, other: Camera, part: F64) -> Camera {

@@ -1,0 +1,103 @@
+/* A small, wide window has no room for a caption beside its picture, so the two take turns. */
+
+@media (orientation: landscape) and ((width < 568px) or (height < 300px)) {
+  :root {
+    --header: 1.5rem;
+    scroll-padding-top: var(--header);
+  }
+
+  #tags {
+    inset: 0 0 auto;
+    align-items: center;
+    justify-content: space-between;
+    height: var(--header);
+    padding-inline: 0.2rem;
+    background: var(--night);
+  }
+
+  #tags > :is(p, button) {
+    padding-block: 0.2rem;
+  }
+
+  #report {
+    width: auto;
+  }
+
+  /* The picture comes first, and has about a window of scrolling with the camera at rest. */
+  #report > section {
+    max-width: 36rem;
+    margin-inline: auto;
+    padding: 220svh 0.75rem 0;
+  }
+
+  /* On the walk, the street goes by between one caption and the next. */
+  #report > .on-foot {
+    padding-block: 60svh;
+  }
+
+  #report > #scene-title {
+    padding-top: calc(var(--header) + 0.5rem);
+  }
+
+  /* Nobody else is stamped until the choices have left the window. */
+  #report > #scene-invitation {
+    padding-bottom: 50svh;
+  }
+
+  #report > section:last-child {
+    padding-bottom: 0.75rem;
+  }
+
+  .caption {
+    gap: 0.5rem;
+    padding: 0.75rem;
+    font-size: 1rem;
+    line-height: 1.3;
+  }
+
+  .caption h1 {
+    font-size: 1.8rem;
+  }
+
+  .caption h1 i {
+    display: inline;
+    font-size: 0.75em;
+  }
+
+  #exhibit figcaption {
+    inset: calc(var(--header) + 0.2rem) 0.5rem auto;
+    justify-content: center;
+  }
+
+  #exhibit figcaption b {
+    width: auto;
+    font-size: 1.2em;
+  }
+
+  /* camera.follow keeps the dish to the right of this. */
+  #journey {
+    inset: var(--header) auto 0 0;
+    gap: 0.3rem;
+    width: min(60%, 320px);
+    height: auto;
+    margin: 0;
+    padding: 0.5rem;
+    border-radius: 0;
+    font-size: 0.9rem;
+  }
+
+  #journey h2 {
+    font-size: 1.05em;
+  }
+
+  #journey .row {
+    gap: 0.3rem;
+  }
+
+  #journey .row button {
+    min-height: 0;
+    height: auto;
+    padding: 0.25rem 0.5rem;
+    font-size: 0.85rem;
+  }
+}
