@@ -93,6 +93,18 @@ test "Forward after a reload returns to the question, though the window is now s
   expect comes_back_to_the_question(tab, () => tab.forward())
 }
 
+test "Back in the smallest window returns to a question that was left in a very tall one" {
+  set_time_limit(2m)
+  tab = open_case(8)
+  read_to(tab, :invitation)
+  tab.resize(3300, 3200)
+  tab.visit("/?seed=9")
+  tab.resize(400, 240)
+  tab.back()
+  wait(200ms)
+  expect is_reading(tab, :invitation, 120.0)
+}
+
 type Move = reload | back | forward | visit | open
 
 // The reader goes to a new scene between moves, and the window changes shape.
