@@ -10,7 +10,7 @@
 
 /* The router keeps trying for its old offset until the page is long enough to reach it. */
 main.returning {
-  padding-bottom: 10000vh;
+  padding-bottom: 1000000px;
 }
 
 /* That offset may be at the answer, which mustn't show even for a frame. */
