@@ -6,12 +6,35 @@ more food than they had declared. This page is the official inquiry, in cut pape
 - **Scroll** to walk along Quince Street as the sun sets, and then to see the evidence.
 - **Tap any dish,** on the table or in a chart, to follow its journey. "Follow a dish" lists all 51,
   and works by keyboard. Escape, or scrolling on, returns to the report.
+- **Knock at a door,** from "The discrepancy" on. Tap a front door or a number under a chart, or use
+  "Knock at a door", which lists all twelve and works by keyboard. Escape, or scrolling on, returns
+  to the report. A call stamps nobody, and doesn't move your place.
 - **Name the cook** when you're asked. Each of the three exhibits has a clue. Your answer lasts
   until you close the tab, or open that case again from the end of a report.
 - **Open another case** at the end, or put `?seed=42` in the address. Seeds run from 1 to 9999.
 - **Come back to a case,** by Back, Forward, a reload or its address, and you're at the scene where
   you last left it in that tab, whatever has happened to the window. "Open the case" and a new tab
   start at the title, and so does a case whose place the page can't know.
+
+A call shows the house at 21:00, and its card has the household's account and its statement.
+
+- **The account** gives what the household declared, ate and carried home. Its parcels are listed by
+  course and then largest first, with ties in the register's order. Only a parcel from its own
+  declared dish is marked as returned. Each leads to its dish's journey, and once doors answer, a
+  journey's "Sent home" leads back to the doors.
+- **The statement** has two sightings, of two cooks other than its own, and no kindness is told twice
+  in an evening. Every cook is sighted twice, at different minutes, from the first pot's to the
+  last's. Each innocent cook has one alibi, which is a sighting at the very minute when a pot arrived.
+  Every other sighting is at least two minutes from the arrival of every unrecorded dish. So the
+  sightings alone clear exactly the eleven innocent cooks.
+- **The notebook** gathers the sightings from the doors that you've called at, by cook and then by
+  time. It opens from a card or at the question, and lasts as your answer does.
+- **Until "Loose ends",** a call or the notebook points to the secret cook only by the sightings'
+  minutes and the kinds of food. From then on they mark the alibis, and a card says whose window the
+  unrecorded parcels came from.
+
+Where ribbons end together, their dishes are set apart, and each ribbon runs on from its last knot
+to its own dish. At 1280 by 800 or 390 by 800, none that's in full colour covers another.
 
 A dish on the table, or in a journey, is drawn by what's left in it at the minute on the clock. It's
 full with over two thirds of what it came with, half with over a third, and has a little with
