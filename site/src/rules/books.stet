@@ -150,6 +150,42 @@ pub fn carried_home_by(dishes: [Dish], house: House, course: Course) -> List<Por
   portions(dishes, course, dish => dish.sent_to(house))
 }
 
+// Parcels go by course, then largest first, and then in the register's order.
+spec fn is_listed_before(a: Portion, b: Portion) -> Bool {
+  if a.food.course != b.food.course { return Int(a.food.course) < Int(b.food.course) }
+  if a.amount != b.amount { a.amount > b.amount } else { a.dish < b.dish }
+}
+
+// Everything that a household carried home.
+pub fn parcels_of(dishes: [Dish], house: House) -> List<Portion> {
+  claim every parcel in result {
+    dishes.get(parcel.dish) is some(dish)
+      and parcel.food == dish.food
+      and parcel.amount == packed_for(dish, house)
+      and parcel.amount > 0
+  }
+
+  claim every index, dish in dishes {
+    packed_for(dish, house) == 0 or any parcel in result { parcel.dish == index }
+  }
+
+  claim every i in 1..result.size { is_listed_before(result[i - 1], result[i]) }
+
+  var parcels = List<Portion>()
+  for index, dish in dishes {
+    invariant every j, parcel in parcels {
+      parcel.dish < index and every i in 0..j { parcels[i].dish != parcel.dish }
+    }
+
+    amount = dish.sent_to(house)
+    if amount > 0 {
+      parcels.push(Portion { dish: index, food: dish.food, amount })
+    }
+  }
+
+  parcels.sorted_by(parcel => (Int(parcel.food.course), -parcel.amount, parcel.dish))
+}
+
 fn portions(dishes: [Dish], course: Course, amount_of: fn(Dish) -> Int) -> List<Portion> {
   var found = List<Portion>()
   for index, dish in dishes {

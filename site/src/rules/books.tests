@@ -36,3 +36,17 @@ expect carried_home_by(two_plates(), 1, :dates) == [
   Portion { dish: 0, food: :medjool, amount: 5 },
   Portion { dish: 1, food: :sukkari, amount: 7 },
 ]
+
+test "parcels are listed by course, then largest first, with ties in the register's order" {
+  var dishes = List<Dish>()
+  for (food, amount) in [(Food.flatbread, 9), (:mint, 2), (:chilli, 5), (:mint, 5), (:sukkari, 1)] {
+    var dish = Dish(:pot, food, 20, none, clock.supper, places.Place { house: 0, seat: 0 })
+    dish.pack(3, amount)
+    dish.pack(4, 10 - amount)
+    dishes.push(dish)
+  }
+
+  expect parcels_of(dishes, 3).map(parcel => (parcel.dish, parcel.amount))
+    == [(4, 1), (2, 5), (3, 5), (1, 2), (0, 9)]
+  expect parcels_of(dishes, 5).is_empty()
+}

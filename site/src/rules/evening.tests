@@ -126,3 +126,18 @@ test "every evening's cook, amounts, times and routes are as they were first pub
 
   expect hash == 8953743795856193603
 }
+
+// A card has one line for each dish, so no dish may send the same household two parcels.
+test "on every evening that there is, a household's list has just the parcels that it was packed" {
+  set_time_limit(10m)
+  for seed in 1..=seeds.last_seed {
+    evening = Evening(seed)
+    lists = List.filled_by(12, house => books.parcels_of(evening.dishes, house))
+    expect lists.sum(list => list.size) == evening.dishes.sum(dish => dish.parcels.size)
+    for index, dish in evening.dishes {
+      for parcel in dish.parcels {
+        expect lists[parcel.house].any(line => line.dish == index and line.amount == parcel.amount)
+      }
+    }
+  }
+}
