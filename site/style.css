@@ -3,6 +3,7 @@
 @import "./styles/report.css";
 @import "./styles/exhibits.css";
 @import "./styles/journey.css";
+@import "./styles/calls.css";
 @import "./styles/small.css";
 
 @palette { color: #a8352a; gray: warm }

@@ -1,8 +1,10 @@
+import ./report/call_card { CallCard }
 import ./report/journey_card { JourneyCard }
 import ./report/register { RegisterButton }
 import ./report/report { Report }
 import ./stage/clock_tag { ClockTag }
 import ./stage/stage { Stage }
+import ./state/calling
 import ./state/case_file
 import ./state/journey
 import ./state/reading
@@ -11,11 +13,16 @@ view Page() {
   <main
     class="light"
     class.following={journey.followed is not none}
+    class.calling={calling.house is not none}
     class.returning={reading.is_returning}
-    on.keydown.escape={journey.leave()}
+    on.keydown.escape={
+      journey.leave()
+      calling.leave()
+    }
   >
     <div id="tags"><ClockTag/><RegisterButton/></div>
     if journey.dish is some(dish) { <JourneyCard dish={dish} key={journey.followed}/> }
+    if calling.household is some(household) { <CallCard household={household}/> }
     <Report key={(case_file.tonight.seed, case_file.times_opened)}/>
     <Stage/>
   </main>

@@ -1,15 +1,11 @@
 import random
 import test_tabs { BrowserTab, css, wait }
-import ./reader { house_behind, numbers, open_case, read_to }
+import ./reader { house_behind, numbers, open_case, read_to, stamped_doors }
 import ./rules/evening { Evening }
 import ./rules/menu { Food }
 import ./story/script { Scene }
 
 with test_tabs
-
-fn stamped_doors(tab: BrowserTab) -> List<Int> {
-  tab.bounding_boxes(css("#tableware .stamp")).map(box => house_behind(tab, box) + 1)
-}
 
 test "each false lead is called on, shown to add up, and stamped, and none is the cook" {
   set_time_limit(2m)

@@ -43,6 +43,16 @@ pub fn house_behind(tab: BrowserTab, box: BoundingBox) -> Int {
   tab.bounding_boxes(css(".house")).count(house => house.x + house.width < box.x + box.width / 2.0)
 }
 
+pub fn stamped_doors(tab: BrowserTab) -> List<Int> {
+  tab.bounding_boxes(css("#tableware .stamp")).map(box => house_behind(tab, box) + 1)
+}
+
+// The number of the door whose cook is at her window.
+pub fn open_window(tab: BrowserTab) -> Int { house_behind(tab, tab.bounding_box(css(".cook"))) + 1 }
+
+pub fn front_door(door: Int) -> Text { css(".house:nth-child({door}) .front-door") }
+pub fn under_chart(door: Int) -> Text { css(".house-label:nth-of-type({door}) .figure") }
+
 pub fn middle(box: BoundingBox) -> (F64, F64) {
   (box.x + box.width / 2.0, box.y + box.height / 2.0)
 }

@@ -84,7 +84,7 @@ test "in any wide window, each chart can be seen whole, with its legend" {
     :loose_ends, :accounts,
   ] {
     expect scroll_until(tab, scene, () => shows_whole_chart(tab))
-    expect numbers(tab, "#exhibit > svg > g > .figure") == List.filled_by(12, i => i + 1)
+    expect numbers(tab, ".house-label .figure") == List.filled_by(12, i => i + 1)
     if scene == :invitation {
       expect tab.bounding_boxes(css(".tag [data-food=flatbread]")).all(loaf => loaf.width >= 9.0)
     }

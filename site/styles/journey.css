@@ -22,7 +22,7 @@
   fill-opacity: 0.45;
 }
 
-.following #report .caption {
+:is(.following, .calling) #report .caption {
   visibility: hidden;
 }
 
@@ -42,7 +42,8 @@ dialog.register {
   max-width: none;
 }
 
-#journey {
+#journey,
+#call {
   position: fixed;
   z-index: 2;
   inset: 0 auto 0 1.5rem;
@@ -99,7 +100,8 @@ dialog.register {
 }
 
 @media (orientation: portrait) {
-  #journey {
+  #journey,
+  #call {
     inset: var(--stage-height) 0 0;
     width: auto;
     height: auto;

@@ -74,8 +74,9 @@
     font-size: 1.2em;
   }
 
-  /* camera.follow keeps the dish to the right of this. */
-  #journey {
+  /* The camera keeps the dish, or the cook, to the right of this. */
+  #journey,
+  #call {
     inset: var(--header) auto 0 0;
     gap: 0.3rem;
     width: min(60%, 320px);
@@ -86,7 +87,7 @@
     font-size: 0.9rem;
   }
 
-  #journey h2 {
+  :is(#journey, #call) h2 {
     font-size: 1.05em;
   }
 

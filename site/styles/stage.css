@@ -24,8 +24,8 @@
   will-change: transform;
 }
 
-/* Only the dishes take a tap, even where a ribbon or a shadow lies over one. */
-#tableware {
+/* Only the dishes and the doors take a tap, even where a ribbon or a shadow lies over one. */
+#stage > svg {
   pointer-events: none;
 }
 

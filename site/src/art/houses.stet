@@ -36,12 +36,14 @@ pub fn facade(house: House) -> Collage {
   art.paste(front.trim, bricks(F64(house)) + rectangle(8.0, -46.0, 464.0, 46.0))
   art.raise(paper.cream, eaves(-front.height))
   art.raise(paper.cream, row_of(3, 30.0, 450.0, x => ogee(x, -302.0, 31.0, 86.0)))
-  art.raise(paper.cream, ogee(96.0, 0.0, 54.0, 218.0))
+  art.raise(paper.cream, doorway())
   art.raise(front.woodwork, ogee(96.0, 0.0, 43.0, 203.0))
   art.raise(paper.cream, disc(96.0, -140.0, 22.0))
   art.raise(paper.cream, arch(sill.x, sill.y, window_radius + 9.0, window_height + 9.0))
   art
 }
+
+pub fn doorway() -> Text { ogee(96.0, 0.0, 54.0, 218.0) }
 
 fn wall(front: Front) -> Text { snip(5.0, -front.height, 470.0, front.height + 10.0) }
 

@@ -1,6 +1,7 @@
 // The chart that hangs in the sky for each scene.
 import ../art/shapes { Point, ease }
 import ../rules/menu { Course, Food }
+import ../state/calling
 import ../state/case_file
 import ../state/reading
 import ../state/viewpoint
@@ -109,11 +110,23 @@ view Chart(title: Str, note: Str, foods: List<Food> = [], children: view()) {
 view HouseLabels() {
   y = @sky.frame.height - if @sky.frame.is_small { 5.0 } else { 25.0 }
 
+  // A number takes the taps on its column's stretch of the road, which is below every dish.
+  (top, width) = (@sky.place(Point { x: 0.0, y: 150.0 }).y, @sky.column_width())
+
   for household in case_file.tonight.households {
     x = @sky.column(household.house)
-    <text class="figure" x={x} y={y}>{household.house + 1}</text>
-    if not @sky.is_cramped() {
-      <text class="surname" x={x} y={@sky.frame.height - 9.0}>{household.family.surname}</text>
-    }
+    <g class="house-label" role="presentation" on.click={calling.knock(household.house)}>
+      <rect
+        x={x - width / 2.0}
+        y={top}
+        width={width}
+        height={@sky.frame.height - top - 1.0}
+        rx="3"
+      />
+      <text class="figure" x={x} y={y}>{household.house + 1}</text>
+      if not @sky.is_cramped() {
+        <text class="surname" x={x} y={@sky.frame.height - 9.0}>{household.family.surname}</text>
+      }
+    </g>
   }
 }

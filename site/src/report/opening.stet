@@ -98,4 +98,5 @@ pub view Discrepancy() {
   <p>
     "The Inquiry has taken advice, and is told that dinner does not normally work in this direction."
   </p>
+  <p class="aside"><Icon name={icons.pointer}/>" Tap any front door to make inquiries"</p>
 }

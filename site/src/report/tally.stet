@@ -19,13 +19,18 @@ fn figures(field: Str, label: Str) -> data_table.Column {
   data_table.column(field, label, sortable: false, numeric: true)
 }
 
-pub view Tally(label: Str, foods: List<Food>) {
-  live columns = [
-    data_table.column("kind", "Kind", sortable: false),
+// An account's three columns, after one that says what each line is about.
+pub fn columns_after(field: Str, label: Str) -> List<data_table.Column> {
+  [
+    data_table.column(field, label, sortable: false),
     figures("declared", "Declared"),
     figures("eaten", "Eaten"),
     figures("home", "Went home"),
   ]
+}
+
+pub view Tally(label: Str, foods: List<Food>) {
+  live columns = columns_after("kind", "Kind")
   live lines = foods.map(kind => line_for(case_file.tonight, kind))
   live table = data_table.table(@lines, line => line.kind.name, @columns)
 

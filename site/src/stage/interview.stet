@@ -5,6 +5,7 @@ import ../art/shapes { polygon, snip }
 import ../art/street_plan { house_left, house_middle, sill }
 import ../rules/families { Family }
 import ../rules/places { House }
+import ../state/calling
 import ../state/case_file
 import ../state/progress
 import ../state/reading
@@ -35,17 +36,24 @@ pub view Interview() {
     <g transform="translate({house_middle(house)} -408) scale(3.4)"><Stamp/></g>
   }
   if progress.at_window is some(household) {
-    is_culprit = household == case_file.tonight.culprit
-    if reading.scene != :recommendations { <path class="offstage" d={offstage(household.house)}/> }
-    if is_culprit { <SecretKitchen/> }
+    // Until the reveal, her window is like anyone's.
+    is_exposed = progress.is_solved and household == case_file.tonight.culprit
+    if reading.scene != :recommendations or calling.house is not none {
+      <path class="offstage" d={offstage(household.house)}/>
+    }
+    if is_exposed { <SecretKitchen/> }
     <g transform="translate({house_left(household.house) + sill.x} -312)" key={household.house}>
-      <Speech words={statement(household.family)}/>
+      <Speech words={statement(household.family, is_exposed)}/>
     </g>
   }
 }
 
-fn statement(family: Family) -> Text {
-  if reading.scene == :finding { "It was nothing, really." } else { dossier(family).statement }
+fn statement(family: Family, is_exposed: Bool) -> Text {
+  if is_exposed and reading.scene == :finding {
+    "It was nothing, really."
+  } else {
+    dossier(family).statement
+  }
 }
 
 // The rest of the street is dimmed during an interview.

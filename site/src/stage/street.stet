@@ -6,6 +6,7 @@ import ../art/paper
 import ../art/street_plan { house_left }
 import ../rules/households { Household }
 import ../rules/places { House }
+import ../state/calling
 import ../state/case_file
 import ../state/progress
 import ../state/viewpoint
@@ -34,6 +35,12 @@ view HouseFront(household: Household) {
   <Cutout art={houses.facade(household.house)}/>
   <Dusk house={household.house}/>
   <text class="door-number" x="96" y="-131">{household.house + 1}</text>
+  <path
+    class="front-door"
+    role="presentation"
+    d={houses.doorway()}
+    on.click={calling.knock(household.house)}
+  />
   <path class="panes" d={houses.panes()}/>
   <path d={houses.glazing_bars()} fill={paper.brown}/>
   if @is_open { <CookAtWindow family={household.family}/> }

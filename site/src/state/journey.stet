@@ -1,6 +1,7 @@
 // The dish that the reader is following. It borrows the stage's camera and its clock.
 import ../rules/dishes { Dish }
 import ../story/passing
+import ./calling
 import ./case_file
 import ./reading
 import ./viewpoint
@@ -15,6 +16,7 @@ var began_at = 0.0
 pub live dish: Dish? = @followed.map(index => case_file.tonight.dishes[index])
 
 pub fn follow(index: Size) {
+  calling.leave()
   viewpoint.glide()
   chosen = case_file.tonight.dishes[index]
   @followed = index

@@ -4,6 +4,7 @@ import ../rules/households { Household }
 import ../rules/places { House }
 import ../rules/seeds { Seed }
 import ../story/script { Scene }
+import ./calling
 import ./case_file
 import ./journey
 import ./reading
@@ -20,7 +21,7 @@ pub live cleared: List<House> = if @is_replay {
 pub live at_window: Household? = if @is_replay {
   none
 } else {
-  script.interviewed(reading.scene, case_file.findings)
+  calling.household else script.interviewed(reading.scene, case_file.findings)
 }
 
 pub live is_solved = Int(reading.scene) >= Int(Scene.loose_ends)

@@ -1,9 +1,10 @@
-// Where and when the stage is seen from. That follows the report, unless a dish is being followed.
+// Where and when the stage is seen from. That follows the report, except in a journey or a call.
 import ../art/shapes { ease }
 import ../rules/clock
 import ../story/camera { Camera }
 import ../story/passing
 import ../story/script
+import ./calling
 import ./case_file
 import ./journey
 import ./reading
@@ -15,10 +16,12 @@ var glided = 0.0
 
 pub live frame = reading.frame
 
-pub live minute = if journey.followed is none {
-  script.minute_at(reading.position)
-} else {
+pub live minute = if journey.followed is not none {
   journey.minute
+} else if calling.house is not none {
+  F64(clock.home_time)
+} else {
+  script.minute_at(reading.position)
 }
 
 pub live whole_minute = @minute.floor().to_int_clamped(clock.table_laid, clock.home_time)
@@ -27,6 +30,8 @@ pub live has_sun_set = @whole_minute >= clock.sunset
 live aim: Camera = if journey.dish is some(dish)
     and passing.progress_at(dish, @minute) is some(progress) {
   camera.follow(@frame, passing.position(dish, progress).x)
+} else if calling.house is some(house) {
+  camera.call_at(@frame, house)
 } else {
   script.camera_at(reading.position, @frame, case_file.findings)
 }

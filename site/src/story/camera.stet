@@ -1,6 +1,7 @@
 // Fitting the paper street into the reader's window.
 import ../art/shapes { Point, mix }
-import ../art/street_plan { street_length }
+import ../art/street_plan { house_middle, sill_of, street_length }
+import ../rules/places { House }
 
 // The stage's size in pixels. Captions cover it as far as `left`. In a wide window that `is_small`,
 // they take turns with it instead.
@@ -27,11 +28,22 @@ pub fn close_up(frame: Frame, x: F64) -> Camera {
   Camera { x, floor: 255.0, pixel: fit(frame, 560.0, 780.0) }
 }
 
-// Shows a dish on its journey. In a small window, the journey's card covers part of the clear area.
-pub fn follow(frame: Frame, x: F64) -> Camera {
-  card_width = if frame.is_small { min(frame.width * 0.6, 320.0) } else { 0.0 }
-  centred = close_up(frame, x)
-  Camera { ..centred, x: x - centred.pixel * card_width / 2.0 }
+// In a small window, a journey's card or a call's covers this much of the clear area.
+fn Frame.card_width(self) -> F64 {
+  if @is_small { min(@width * 0.6, 320.0) } else { 0.0 }
+}
+
+fn Camera.beside_card(self, frame: Frame) -> Camera {
+  Camera { ..self, x: @x - @pixel * frame.card_width() / 2.0 }
+}
+
+// Shows a dish on its journey.
+pub fn follow(frame: Frame, x: F64) -> Camera { close_up(frame, x).beside_card(frame) }
+
+// Shows the house that's being called on. A small window only has room for its kitchen.
+pub fn call_at(frame: Frame, house: House) -> Camera {
+  if not frame.is_small { return close_up(frame, house_middle(house)) }
+  at_window(Frame { ..frame, left: frame.card_width() }, sill_of(house).x).beside_card(frame)
 }
 
 pub fn at_window(frame: Frame, x: F64) -> Camera {

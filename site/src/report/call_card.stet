@@ -1,0 +1,40 @@
+// The card that takes the report's place during a call.
+import icons { Icon }
+import ../rules/households { Household }
+import ../rules/places { House, door }
+import ../state/calling
+import ./household_account { HouseholdAccount }
+import ./wording { cook_of }
+
+pub view CallCard(household: Household) {
+  task start_at_the_top {
+    restart on household.house
+
+    Window.scroll("call-notes", 0, 0)
+  }
+
+  <aside id="call" class="caption" aria-label="A call on a household" tabindex="-1">
+    <h2 aria-live="polite">{cook_of(household)}</h2>
+    // This takes the focus, so that the arrow keys scroll it and not the report behind it.
+    <div id="call-notes" role="region" aria-label="Account and statement" tabindex="0" autofocus>
+      <HouseholdAccount house={household.house}/>
+    </div>
+    <div class="ways-on">
+      if House.of(household.house - 1) is some(before) {
+        <button
+          class="before"
+          aria-label="Next door, {door(before)}"
+          on.click={calling.knock(before)}
+        >
+          <Icon name={icons.arrow_left}/>{door(before)}
+        </button>
+      }
+      if House.of(household.house + 1) is some(after) {
+        <button class="after" aria-label="Next door, {door(after)}" on.click={calling.knock(after)}>
+          {door(after)}<Icon name={icons.arrow_right}/>
+        </button>
+      }
+      <button class="primary" on.click={calling.leave()}>"Back to the report"</button>
+    </div>
+  </aside>
+}

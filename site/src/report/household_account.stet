@@ -1,0 +1,76 @@
+// What one household declared, ate and carried home.
+import fields
+import extra/data_table
+import ../rules/books { Portion }
+import ../rules/clock { time_text }
+import ../rules/dishes { Dish }
+import ../rules/evening { Evening }
+import ../rules/menu { Course }
+import ../rules/places { House }
+import ../state/case_file
+import ../state/journey
+import ../state/progress
+import ./tally { columns_after }
+import ./wording { dish_title }
+
+data Line { course: Text, declared: Int, eaten: Int, home: Int }
+
+Line is fields.Fields
+
+fn line_for(evening: Evening, house: House, course: Course) -> Line {
+  account = evening.house_account(house, course)
+  Line {
+    course: course.many,
+    declared: account.declared,
+    eaten: account.eaten,
+    home: account.carried_home,
+  }
+}
+
+pub view HouseholdAccount(house: House) {
+  live columns = columns_after("course", "Food")
+  live lines = Course.all.map(course => line_for(case_file.tonight, house, course))
+  live table = data_table.table(@lines, line => line.course, @columns)
+
+  <p class="size">"A household of " <b>{case_file.tonight.households[house].people}</b> "."</p>
+  <data_table.Table table={@table} label="The household’s account" cards={false} class="tally"/>
+  <h3>"Carried home"</h3>
+  <ul class="lines parcels">
+    for parcel in books.parcels_of(case_file.tonight.dishes, house) key parcel.dish {
+      <li><Parcel parcel={parcel} house={house}/></li>
+    }
+  </ul>
+}
+
+view Parcel(parcel: Portion, house: House) {
+  dish = case_file.tonight.dishes[parcel.dish]
+
+  <button class="plain" on.click={journey.follow(parcel.dish)}>
+    <b>{parcel.food.course.counted(parcel.amount)}</b>
+    " ({parcel.food.label}) from "
+    <u>{source(dish, house)}</u>
+    if dish.declared_by == house { ", " <b class="verdict">"returned"</b> }
+    if dish.is_unrecorded() and progress.is_solved {
+      ", which came from {case_file.tonight.culprit.family.cook}’s window"
+    }
+  </button>
+}
+
+table vessel(course: Course) -> Str {
+  :dates  => "plate"
+  :cooked => "pot"
+  :bread  => "basket"
+}
+
+// An unrecorded dish is nobody's own, even at the secret cook's door.
+fn source(dish: Dish, house: House) -> Text {
+  if dish.is_unrecorded() {
+    return "the unrecorded {vessel(dish.food.course)} of {time_text(dish.first_stop().minute)}"
+  }
+
+  if dish.declared_by == house {
+    "her own {dish.recipe.label}"
+  } else {
+    dish_title(case_file.tonight, dish)
+  }
+}
