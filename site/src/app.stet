@@ -1,4 +1,5 @@
 import ./report/call_card { CallCard }
+import ./report/door_list { KnockButton }
 import ./report/journey_card { JourneyCard }
 import ./report/register { RegisterButton }
 import ./report/report { Report }
@@ -20,7 +21,11 @@ view Page() {
       calling.leave()
     }
   >
-    <div id="tags"><ClockTag/><RegisterButton/></div>
+    <div id="tags">
+      <ClockTag/>
+      if calling.doors_answer { <KnockButton/> }
+      <RegisterButton/>
+    </div>
     if journey.dish is some(dish) { <JourneyCard dish={dish} key={journey.followed}/> }
     if calling.household is some(household) { <CallCard household={household}/> }
     <Report key={(case_file.tonight.seed, case_file.times_opened)}/>

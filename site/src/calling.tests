@@ -21,7 +21,7 @@ test "doors don't answer until the discrepancy, and then the call is at 21:00" {
   tab.point_at(css("#stage"), x, y)
   tab.pointer_down()
   tab.pointer_up()
-  expect tab.count(css("#call, .cook")) == 0
+  expect tab.count(css("#call, .cook")) == 0 and not tab.is_visible("Knock at a door")
 
   // With motion on, the clock hasn't reached 21:00 this early in the scene.
   read_to(tab, :discrepancy, eye_level: 750.0)
@@ -183,4 +183,51 @@ test "at the finding, only she says that it was nothing" {
   expect tab.texts(css(".speech")) == ["It was nothing, really."]
   tab.click(css("#call .after"))
   expect tab.texts(css(".speech")) == ["You’re not leaving?"] and tab.count(css(".steam")) == 0
+}
+
+fn tab_to(tab: BrowserTab, target: Str) {
+  for _ in 0..30 {
+    if tab.is_focused(target) { return }
+    tab.press("tab")
+  }
+
+  expect tab.is_focused(target)
+}
+
+test "any door can be called at by keyboard alone, and the arrow keys then stay in the card" {
+  set_time_limit(2m)
+  tab = open_case(1446)
+  tab.resize(800, 380)
+  read_to(tab, :discrepancy, eye_level: 190.0)
+  caption = tab.bounding_box(css("#scene-discrepancy"))
+  tab_to(tab, "Knock at a door")
+  tab.press("enter")
+  expect numbers(tab, ".door-list button") == List.filled_by(12, house => house + 1)
+
+  tab_to(tab, "Ayeeyo Hodan, No.\u{a0}1")
+  tab.press("enter")
+  expect is_calling_at(tab, 1) and tab.is_focused(css("#call-notes"))
+  expect tab.texts(css("#call :is(.before, .after)")) == ["No. 2"]
+  tab.press("down")
+
+  tab_to(tab, "Next door, No.\u{a0}2")
+  for door in [2, 3] {
+    tab.press("enter")
+    expect is_calling_at(tab, door)
+  }
+
+  tab.press("escape")
+  wait(100ms)
+  expect tab.count(css("#call")) == 0 and tab.bounding_box(css("#scene-discrepancy")) == caption
+}
+
+test "Escape closes the list of doors and not the call, and a door can be picked during one" {
+  tab = open_case(1446)
+  read_to(tab, :bread)
+  reader.knock_at(tab, 12)
+  tab.click("Knock at a door")
+  tab.press("escape")
+  expect tab.count(css(".doors")) == 0 and is_calling_at(tab, 12)
+  reader.knock_at(tab, 4)
+  expect is_calling_at(tab, 4) and tab.is_focused(css("#call-notes"))
 }

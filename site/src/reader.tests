@@ -53,6 +53,11 @@ pub fn open_window(tab: BrowserTab) -> Int { house_behind(tab, tab.bounding_box(
 pub fn front_door(door: Int) -> Text { css(".house:nth-child({door}) .front-door") }
 pub fn under_chart(door: Int) -> Text { css(".house-label:nth-of-type({door}) .figure") }
 
+pub fn knock_at(tab: BrowserTab, door: Int) {
+  tab.click("Knock at a door")
+  tab.click(css(".door-list button:nth-child({door})"))
+}
+
 pub fn middle(box: BoundingBox) -> (F64, F64) {
   (box.x + box.width / 2.0, box.y + box.height / 2.0)
 }

@@ -111,3 +111,34 @@ test "in any wide window, a journey shows its dish, its stop and its buttons" {
   expect is_in_the_clear(tab, "#journey > *", "#tags")
   expect is_in_the_clear(tab, "[aria-current]", "#journey :is(h2, .row)")
 }
+
+// The clock is at its longest in a journey that has gone back to before sunset.
+test "in any window, the clock and its two buttons keep clear of each other, the card and the cook" {
+  set_time_limit(5m)
+  is_calling = each(true, false)
+  tab = open_case(2718)
+  reader.read_to(tab, :pots)
+  reader.knock_at(tab, 12)
+  if not is_calling {
+    tab.click("Follow a dish")
+    tab.click(css(".register tbody tr:first-child button"))
+    tab.click(css("#stop-0 button"))
+  }
+
+  for (width, height) in [
+    (320, 568), (390, 800), (400, 240), (401, 400), (567, 560), (1200, 240), (568, 300), (568, 560),
+    (810, 600), (1280, 800),
+  ] {
+    tab.resize(width, height)
+    wait(50ms)
+    window = BoundingBox { x: 0.0, y: 0.0, width: F64(width), height: F64(height) }
+    parts = tab.bounding_boxes(css("#tags > *, aside > *"))
+    expect tab.count(css("#tags > *")) == 3 and not tab.overflows_horizontally(css("#tags > *"))
+    expect parts.all(
+      part => is_within(part, window) and parts.count(box => box.overlaps(part)) == 1
+    )
+    if is_calling {
+      expect is_in_the_clear(tab, ".cook, .speech", "#call, #tags > *")
+    }
+  }
+}

@@ -90,6 +90,21 @@
   grid-column: 1 / -1;
 }
 
+dialog.doors {
+  width: min(36rem, 100vw - 1.5rem);
+  max-width: none;
+}
+
+.door-list {
+  display: grid;
+  grid-template-columns: repeat(auto-fill, minmax(9.5rem, 1fr));
+  gap: 0.35rem;
+}
+
+.door-list button {
+  padding-inline: 0.2rem;
+}
+
 @media (orientation: portrait), (max-height: 560px) {
   #call {
     gap: 0.4rem;

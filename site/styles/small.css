@@ -9,14 +9,18 @@
   #tags {
     inset: 0 0 auto;
     align-items: center;
-    justify-content: space-between;
     height: var(--header);
     padding-inline: 0.2rem;
     background: var(--night);
   }
 
   #tags > :is(p, button) {
-    padding-block: 0.2rem;
+    min-height: 1.2rem;
+    padding-block: 0;
+  }
+
+  #tags > #clock {
+    margin-right: auto;
   }
 
   #report {

@@ -96,9 +96,13 @@
   inset: 0.75rem 0.75rem auto auto;
   display: flex;
   gap: 0.5rem;
+  max-width: calc(100vw - var(--column) - 0.75rem);
 }
 
+/* Where the three won't fit in a row, their words take a second line. */
 #tags > :is(p, button) {
+  flex: 0 1 auto;
+  align-content: center;
   min-height: 0;
   height: auto;
   margin: 0;
@@ -108,7 +112,7 @@
   background: var(--paper);
   color: var(--ink);
   font: 0.8rem/1.2 var(--typewriter);
-  white-space: nowrap;
+  white-space: normal;
   box-shadow: -1px 2px 3px rgb(30 14 40 / 0.3);
 }
 
@@ -121,7 +125,12 @@
 
   #tags {
     inset: 0.4rem 0.4rem auto;
-    justify-content: space-between;
+    gap: 0.2rem;
+    max-width: none;
+  }
+
+  #tags > #clock {
+    margin-right: auto;
   }
 }
 
@@ -129,21 +138,18 @@
 @media (orientation: landscape) and ((max-width: 800px) or (max-height: 560px)) {
   #tags {
     inset: 0.4rem 0.4rem auto var(--column);
-    flex-wrap: wrap;
     justify-content: end;
     gap: 0.2rem;
-  }
-
-  /* A second row would cover the chart's heading. */
-  main:has(#exhibit) #tags {
-    flex-wrap: nowrap;
+    max-width: none;
   }
 }
 
 @media (orientation: portrait), (max-width: 800px), (max-height: 560px) {
   #tags > :is(p, button) {
-    padding: 0.4rem;
+    min-height: 1.6rem;
+    padding: 0.1rem 0.4rem;
     font-size: 0.68rem;
+    line-height: 1;
   }
 }
 
