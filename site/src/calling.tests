@@ -231,3 +231,35 @@ test "Escape closes the list of doors and not the call, and a door can be picked
   reader.knock_at(tab, 4)
   expect is_calling_at(tab, 4) and tab.is_focused(css("#call-notes"))
 }
+
+test "a parcel leads to its dish's journey, and what that sent home leads to another door" {
+  set_time_limit(2m)
+  tab = open_case(1446)
+  read_to(tab, :discrepancy)
+  reader.knock_at(tab, 1)
+  tab_to(tab, "66 helpings (Mint) from the unrecorded pot of 19:32")
+  tab.press("enter")
+  expect tab.count(css("#call")) == 0 and tab.is_focused(css("#journey"))
+  expect tab.texts(css("#journey h2, #stop-0 time")) == ["An unrecorded pot", "19:32"]
+  expect numbers(tab, "#journey .origin") == [107]
+  expect numbers(tab, ".fate button") == numbers(tab, ".fate")[1..]
+
+  tab_to(tab, "9 to No.\u{a0}2")
+  tab.press("enter")
+  expect is_calling_at(tab, 2) and tab.has_text(css("#call h2"), "Ibu Ratna")
+  expect tab.count(css("#journey")) == 0 and tab.is_focused(css("#call-notes"))
+}
+
+test "what a journey sent home reads the same before doors answer, but leads nowhere" {
+  tab = open_case(1446)
+  var fates = List<List<Text>>()
+  for scene in [Scene.supper, :discrepancy] {
+    read_to(tab, scene)
+    tab.click("Follow a dish")
+    tab.click("Ayeeyo Hodan’s sambuus")
+    fates.push(tab.texts(css(".fate")))
+    expect (tab.count(css(".fate button")) > 0) == (scene == :discrepancy)
+  }
+
+  expect fates[0] == fates[1]
+}

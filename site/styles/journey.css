@@ -73,7 +73,7 @@ dialog.register {
   margin: 0;
 }
 
-.custody button {
+.custody li button {
   display: grid;
   grid-template-columns: 3em 3.2em 1fr;
   align-items: baseline;
@@ -86,12 +86,17 @@ dialog.register {
   text-align: start;
 }
 
-.custody button:is(:hover, [aria-current]) {
+.custody li button:is(:hover, [aria-current]) {
   background: #f3e2bb;
 }
 
-.custody [aria-current] {
+.custody li button[aria-current] {
   border-color: var(--red-ink);
+}
+
+.fate button {
+  font: inherit;
+  text-decoration: underline;
 }
 
 .custody time {

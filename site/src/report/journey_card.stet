@@ -3,11 +3,12 @@ import icons { Icon }
 import ../rules/clock { time_text }
 import ../rules/dishes { Dish }
 import ../rules/places { door }
+import ../state/calling
 import ../state/case_file
 import ../state/journey
 import ../state/progress
 import ../state/viewpoint
-import ./wording { dish_title, listed }
+import ./wording { dish_title, separator }
 
 const excuses: List<Text> = [
   "to be polite", "under protest", "for the children", "only to taste", "under supervision",
@@ -48,7 +49,7 @@ pub view JourneyCard(dish: Dish) {
           </li>
         }
       </ol>
-      <p class="fate">{fate(dish)}</p>
+      <Fate dish={dish}/>
     </div>
     <div class="row">
       <button class="primary" on.click={journey.leave()}>"Back to the report"</button>
@@ -82,8 +83,20 @@ fn remark(dish: Dish, index: Size) -> Text {
   "{dish.food.course.counted(stop.eaten)}, {reason}"
 }
 
-fn fate(dish: Dish) -> Text {
-  parcels = listed(dish.parcels.map(parcel => "{parcel.amount} to {door(parcel.house)}"))
+view Fate(dish: Dish) {
   manners = if dish.carried_home() == 1 { " Nobody would take the last one." } else { "" }
-  "{dish.eaten()} eaten.{manners} Sent home: {parcels}."
+
+  <p class="fate">
+    "{dish.eaten()} eaten.{manners} Sent home: "
+    for i, parcel in dish.parcels key i {
+      words = "{parcel.amount} to {door(parcel.house)}"
+      {separator(i, dish.parcels.size)}
+      if calling.doors_answer {
+        <button class="link" on.click={calling.knock(parcel.house)}>{words}</button>
+      } else {
+        {words}
+      }
+    }
+    "."
+  </p>
 }

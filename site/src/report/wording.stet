@@ -6,8 +6,13 @@ import ../rules/places { door }
 
 // Joins items as in "a, b and c".
 pub fn listed(items: [Text]) -> Text {
-  last = items.last() else return ""
-  if items.size == 1 { last } else { "{items[..items.size - 1].join(", ")} and {last}" }
+  List.filled_by(items.size, i => separator(i, items.size) + items[i]).join("")
+}
+
+// What goes before an item in such a list.
+pub fn separator(index: Size, count: Size) -> Text {
+  if index == 0 { return "" }
+  if index == count - 1 { " and " } else { ", " }
 }
 
 pub fn cook_of(household: Household) -> Text { "{household.family.cook}, {door(household.house)}" }
