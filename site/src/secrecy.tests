@@ -1,10 +1,12 @@
-// Before the reveal, the only way to the cook is through the three clues.
+// Before the reveal, the only ways to the cook are through the three clues and the sightings'
+// times.
 import sim { always }
 import test_tabs { BoundingBox, BrowserTab, css, wait }
 import ./reader { numbers, open_case, read_to }
 import ./rules/evening { Evening }
 import ./rules/households { Household }
 import ./rules/inquiry
+import ./story/dossiers { dossier }
 import ./story/script { Scene }
 
 with test_tabs
@@ -185,4 +187,34 @@ test "her house is cut from the same pieces as on an evening when she's innocent
 
   seen = house_as_seen(7, guilty.house)
   expect seen.all(pieces => pieces.size > 10) and seen == house_as_seen(11, guilty.house)
+}
+
+test "just before the reveal, a call at her door draws what a call at any other does" {
+  set_time_limit(3m)
+  evening = Evening(7)
+  tab = open_case(7)
+  read_to(tab, :elimination)
+  reader.knock_at(tab, 1)
+  pieces = tab.count(css("#tableware *"))
+  for house, household in evening.households {
+    expect tab.count(css("#tableware *")) == pieces and tab.count(css(".open")) == 2
+    expect tab.texts(css(".speech")) == [dossier(household.family).statement]
+    expect not tab.has_text(css("#call"), "window") and not tab.has_text(css("#call"), "Alibi")
+    if house < 11 { tab.click(css("#call .after")) }
+  }
+}
+
+test "a nudge into the reveal ends a call, and doesn't give the answer on its card" {
+  tab = open_case(7, is_still: false)
+  read_to(tab, :elimination, eye_level: 20.0)
+  reader.knock_at(tab, Evening(7).culprit.house + 1)
+  always(
+    () => tab.count(css(".steam, .sightings .verdict")) == 0,
+    () => {
+      tab.scroll_by(css("#clock"), 0.0, 40.0)
+      wait(100ms)
+    },
+  )
+
+  expect tab.count(css("#call")) == 0 and tab.texts(css("figcaption b")) == ["Exhibit B, continued"]
 }

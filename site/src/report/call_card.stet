@@ -4,6 +4,7 @@ import ../rules/households { Household }
 import ../rules/places { House, door }
 import ../state/calling
 import ./household_account { HouseholdAccount }
+import ./statement { Statement }
 import ./wording { cook_of }
 
 pub view CallCard(household: Household) {
@@ -18,6 +19,7 @@ pub view CallCard(household: Household) {
     // This takes the focus, so that the arrow keys scroll it and not the report behind it.
     <div id="call-notes" role="region" aria-label="Account and statement" tabindex="0" autofocus>
       <HouseholdAccount house={household.house}/>
+      <Statement house={household.house}/>
     </div>
     <div class="ways-on">
       if House.of(household.house - 1) is some(before) {

@@ -24,7 +24,7 @@ pub view Finding() {
     ", holding " <b>{listed(@amounts)}</b>
     ". She had cooked for all three hundred, in case nobody else brought anything."
   </p>
-  <p>"She says it was nothing, really."</p>
+  <p>"She alone had no alibi. She says it was nothing, really."</p>
   <p class="aside"><ReadersAnswer/></p>
 }
 

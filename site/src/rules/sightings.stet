@@ -59,6 +59,14 @@ pub fn gather(evening: Evening) -> List<Sighting> {
   sightings
 }
 
+// A household's statement, in order of time.
+pub fn reported_by(sightings: [Sighting], witness: House) -> List<Sighting> {
+  claim is_permutation(result, sightings.filter(seen => seen.witness == witness))
+  claim every i in 1..result.size { result[i - 1].minute <= result[i].minute }
+
+  sightings.filter(seen => seen.witness == witness).sorted_by(seen => seen.minute)
+}
+
 // Each cook's first sighting is at a quiet minute, and her second is her alibi, if she has one.
 spec fn are_in_pairs(sightings: [Sighting], dishes: [Dish], culprit: House) -> Bool {
   every i, seen in sightings {

@@ -3,6 +3,7 @@ import router
 import ../rules/evening { Evening }
 import ../rules/inquiry
 import ../rules/seeds { Seed }
+import ../rules/sightings
 import ./progress
 import ./reading
 
@@ -15,6 +16,7 @@ live asked_for: Seed? = read_seed(router.query("seed") else "{usual_seed}")
 pub live is_unknown_case = @asked_for is none
 pub live tonight = Evening(@asked_for else usual_seed)
 pub live findings = inquiry.investigate(@tonight)
+pub live all_sightings = sightings.gather(@tonight)
 
 fn read_seed(text: Str) -> Seed? { Seed.of(try text.to_int()) }
 
