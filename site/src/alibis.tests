@@ -16,7 +16,7 @@ fn statement_of(evening: Evening, door: Int, marked: Str = "") -> List<Text> {
   reported = sightings.gather(evening).filter(seen => seen.witness == door - 1)
   reported.sorted_by(seen => seen.minute).map(seen => {
     (cook, time) = (evening.households[seen.cook].family.cook, time_text(seen.minute))
-    mark = if marked.contains(time) { " Alibi." } else { "" }
+    mark = if marked.contains(time) { " Alibi" } else { "" }
     "{cook} at {time}, {kindnesses.words(seen.kindness)}.{mark}"
   })
 }
@@ -74,4 +74,173 @@ test "her own card and window say nothing until the reveal, or after scrolling b
 
 test "the finding remarks that she alone had no alibi" {
   expect open_case(7).has_text(css("#scene-finding"), "She alone had no alibi.")
+}
+
+// Each row of the open notebook, as the cook, the time, the kindness and the witness.
+fn notebook_rows(tab: BrowserTab) -> List<List<Text>> {
+  cells = tab.texts(css(".notebook tbody tr > *"))
+  List.filled_by(cells.size / 4, row => cells[4 * row..4 * row + 4].map(cell => cell))
+}
+
+fn call_at_every_door(tab: BrowserTab) {
+  knock_at(tab, 1)
+  for _ in 2..=12 { tab.click(css("#call .after")) }
+}
+
+fn minute_of(time: Str) -> Int {
+  (hours, minutes) =
+    (time[..2].to_int() else panic("a time"), time[3..5].to_int() else panic("a time"))
+  60 * hours + minutes
+}
+
+// Does what a patient reader would, from the notebook alone.
+fn cooks_without_an_alibi(tab: BrowserTab) -> List<Text> {
+  (rows, pots) = (notebook_rows(tab), tab.texts(css(".notebook .pot-times"))[0])
+  cleared = rows.filter(row => pots.contains(row[1])).map(row => row[0])
+  expect cleared.size == 11
+  Set.of(rows.map(row => row[0])).keys().filter(cook => not cleared.has(cook))
+}
+
+test "after twelve calls the notebook leaves only Lalla Zohra, but marks nothing until the reveal" {
+  set_time_limit(3m)
+  evening = Evening(1446)
+  tab = open_case(1446)
+  read_to(tab, :invitation)
+  call_at_every_door(tab)
+  tab.click("Back to the report")
+  tab.click("Read your notebook")
+  expect tab.texts(css(".notebook .pot-times, .remaining")) == [pots_of_1446, "No doors remain."]
+  rows = notebook_rows(tab)
+  in_order = sightings.gather(evening).sorted_by(seen => (seen.cook, seen.minute))
+  expected: List<List<Text>> = in_order.map(seen => [
+    "{evening.households[seen.cook].family.cook}, No. {seen.cook + 1}",
+    time_text(seen.minute),
+    "{kindnesses.words(seen.kindness)}",
+    "No. {seen.witness + 1}",
+  ])
+  expect rows == expected
+  expect numbers(tab, ".notebook tbody tr > :first-child") == List.filled_by(24, row => row / 2 + 1)
+  expect cooks_without_an_alibi(tab) == ["Lalla Zohra, No. 8"]
+  arrivals = "{pots_of_1446.replace(" and", ",")}, 19:03, 19:11, 19:34, 19:35, 19:44, 19:52, 19:56"
+  for arrival in arrivals.split_text(", ") {
+    expect rows[14..16].all(row => (minute_of(row[1]) - minute_of(arrival)).abs() >= 2)
+  }
+
+  tab.click("Close")
+  expect reader.stamped_doors(tab).sorted() == [1, 3, 7, 10]
+  tab.click("Lalla Zohra, No.\u{a0}8")
+  expect tab.is_visible("You have named Lalla Zohra. Read on.")
+
+  read_to(tab, :loose_ends)
+  knock_at(tab, 2)
+  tab.click("Notebook")
+  expect notebook_rows(tab).map(row => row[1])
+    == rows.map(row => if pots_of_1446.contains(row[1]) { "{row[1]} Alibi" } else { row[1] })
+}
+
+// Returns the door behind each sighting, in order, and then the doors that remain.
+fn read_notebook(tab: BrowserTab) -> (List<Int>, List<Int>) {
+  wait(100ms)
+  read_to(tab, :invitation)
+  tab.click("Read your notebook")
+  heard_at = numbers(tab, ".notebook tbody tr > :last-child").sorted()
+  remaining = numbers(tab, ".remaining button")
+  expect tab.has_text(css(".remaining"), "{remaining.size} doors remain")
+  tab.click("Close")
+  (heard_at, remaining)
+}
+
+test "each case has its own notebook, which lasts until that case is opened again" {
+  set_time_limit(3m)
+  empty = (List<Int>(), List.filled_by(12, house => house + 1))
+  two_doors: (List<Int>, List<Int>) = ([3, 3, 7, 7], [1, 2, 4, 5, 6, 8, 9, 10, 11, 12])
+  tab = open_case(8)
+  read_to(tab, :invitation)
+  for door in [3, 7, 3] { knock_at(tab, door) }
+  tab.press("escape")
+  expect read_notebook(tab) == two_doors
+  tab.reload()
+  expect read_notebook(tab) == two_doors
+  tab.visit("/?seed=9")
+  expect read_notebook(tab) == empty
+  tab.back()
+  expect read_notebook(tab) == two_doors
+
+  read_to(tab, :recommendations)
+  tab.click("Open the case")
+  expect read_notebook(tab) == empty
+  tab.back()
+  expect read_notebook(tab) == two_doors
+
+  read_to(tab, :recommendations)
+  tab.type("Case number", "8")
+  tab.press("enter")
+  expect read_notebook(tab) == empty
+}
+
+test "the notebook leads to a door that remains, even in a browser that won't save anything" {
+  set_time_limit(2m)
+  tab = open_case(8)
+  read_to(tab, :invitation)
+  caption = tab.bounding_box(css("#scene-invitation"))
+  tab.set_storage_full(true)
+  for (opener, door) in [("Read your notebook", 5), ("Notebook", 11)] {
+    tab.click(opener)
+    tab.click("No.\u{a0}{door}")
+    expect numbers(tab, "#call h2") == [door] and tab.is_focused(css("#call-notes"))
+  }
+
+  tab.click("Notebook")
+  expect numbers(tab, ".notebook tbody tr > :last-child").sorted() == [5, 5, 11, 11]
+  tab.press("escape")
+  expect numbers(tab, "#call h2") == [11]
+  tab.press("escape")
+  expect tab.bounding_box(css("#scene-invitation")) == caption
+}
+
+// Scrolls a list to its end, and checks that its lines were wholly in sight on the way.
+fn can_read_all(tab: BrowserTab, list: Str, lines: Str, window: (Int, Int)) -> Bool {
+  frame = tab.bounding_box(css(list))
+  expect frame.y >= 0.0 and frame.y + frame.height <= F64(window.1)
+  expect frame.x >= 0.0 and frame.x + frame.width <= F64(window.0)
+  expect not tab.overflows_horizontally(css("{list}, {list} div"))
+  for i in 0..tab.count(css(lines)) {
+    var line = tab.bounding_boxes(css(lines))[i]
+    if line.y + line.height > frame.y + frame.height {
+      tab.scroll_by(css(list), 0.0, (line.y - frame.y).floor())
+      line = tab.bounding_boxes(css(lines))[i]
+    }
+
+    // A list scrolls by whole pixels.
+    if line.y < frame.y - 1.0 or line.y + line.height > frame.y + frame.height + 1.0 {
+      return false
+    }
+  }
+
+  true
+}
+
+test "on a phone and in the smallest window, all of a card and of the full notebook can be read" {
+  set_time_limit(5m)
+  window = each((390, 800), (400, 240))
+  tab = open_case(2718)
+  read_to(tab, :invitation)
+  tab.resize(window.0, window.1)
+  call_at_every_door(tab)
+  caption = tab.bounding_box(css("#scene-invitation"))
+  expect can_read_all(tab, "#call-notes", "#call-notes :is(p, tr, h3, li)", window)
+
+  tab.click("Notebook")
+  pots = tab.bounding_box(css(".notebook .pot-times"))
+  expect can_read_all(tab, ".notebook .scrolling", ".notebook tr", window)
+  expect pots.y > 0.0 and tab.bounding_box(css(".notebook .pot-times")) == pots
+  times = numbers(tab, ".notebook .pot-times")
+  expect times[..2] + times[14..] == [19, 4, 20, 2]
+  expect cooks_without_an_alibi(tab) == ["Ayeeyo Hodan, No. 4"]
+
+  // The next card starts at its top.
+  tab.click("Close")
+  tab.click(css("#call .before"))
+  expect tab.bounding_box(css("#call .size")).y >= tab.bounding_box(css("#call-notes")).y
+  expect tab.bounding_box(css("#scene-invitation")) == caption
 }

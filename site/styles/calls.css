@@ -19,7 +19,7 @@
   }
 }
 
-#call-notes {
+.scrolling {
   display: grid;
   flex: auto;
   grid-template-columns: minmax(0, 1fr);
@@ -27,8 +27,6 @@
   gap: 0.5rem;
   overflow-y: auto;
   overscroll-behavior: contain;
-  font-size: 0.88em;
-  line-height: 1.35;
   outline-color: #e2cba0;
   outline-offset: 4px;
 
@@ -36,6 +34,11 @@
   background:
     linear-gradient(var(--paper) 0 0) bottom / 100% 0.8rem no-repeat local,
     linear-gradient(transparent, #d9bf8f) bottom / 100% 0.7rem no-repeat;
+}
+
+#call-notes {
+  font-size: 0.88em;
+  line-height: 1.35;
 }
 
 #call h3 {
@@ -50,17 +53,26 @@
   font-size: 1em;
 }
 
-#call .tally,
-#call .tally * {
+/* A table's own margins reach outside it, which would make the list scroll sideways. */
+.scrolling .tally {
+  margin-inline: 0;
+  padding-inline: 0;
+}
+
+.scrolling .tally,
+.scrolling .tally * {
   background: none;
 }
 
-#call .tally :is(th, td) {
+.scrolling .tally :is(th, td) {
+  background: none;
   position: static;
   padding: 0.15rem 0.25rem;
 }
 
-#call .tally tbody :is(th, td) {
+.scrolling .tally tbody :is(th, td) {
+  vertical-align: baseline;
+  white-space: normal;
   font-size: inherit;
 }
 
@@ -80,6 +92,10 @@
   display: grid;
   grid-template-columns: 1fr auto 1fr;
   gap: 0.3rem;
+}
+
+.ways-on .to-notebook {
+  grid-column: 2;
 }
 
 .ways-on .after {
@@ -105,6 +121,58 @@ dialog.doors {
   padding-inline: 0.2rem;
 }
 
+/* The pots' times stay in sight while the sightings scroll past them. */
+dialog.notebook {
+  display: flex;
+  flex-direction: column;
+  gap: 0.5rem;
+  width: min(52rem, 100vw - 1rem);
+  max-width: none;
+  max-height: calc(100dvh - 1rem);
+  padding: 1.25rem;
+  color: var(--ink);
+  font: 1rem/1.3 var(--serif);
+}
+
+dialog.notebook > *,
+.notebook p {
+  margin: 0;
+}
+
+.notebook h2 {
+  font-size: 1.2em;
+}
+
+.notebook tbody tr > :first-child {
+  font-weight: 700;
+}
+
+/* At the question, this mustn't look like one more suspect. */
+#report .to-notebook {
+  justify-self: start;
+  background: var(--gold);
+}
+
+.remaining button {
+  margin-inline-end: 0.4em;
+  font: inherit;
+  text-decoration: underline;
+}
+
+@media (max-width: 560px), (max-height: 560px) {
+  dialog.notebook {
+    gap: 0.3rem;
+    padding: 0.5rem 0.7rem;
+    font-size: 0.85rem;
+  }
+
+  .notebook header button {
+    min-height: 0;
+    height: auto;
+    padding-block: 0.25rem;
+  }
+}
+
 @media (orientation: portrait), (max-height: 560px) {
   #call {
     gap: 0.4rem;
@@ -115,7 +183,7 @@ dialog.doors {
     font-size: 1.2em;
   }
 
-  .ways-on button {
+  .ways-on > button {
     min-height: 0;
     height: auto;
     padding: 0.3rem;

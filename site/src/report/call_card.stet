@@ -4,6 +4,7 @@ import ../rules/households { Household }
 import ../rules/places { House, door }
 import ../state/calling
 import ./household_account { HouseholdAccount }
+import ./notebook { NotebookButton }
 import ./statement { Statement }
 import ./wording { cook_of }
 
@@ -17,7 +18,14 @@ pub view CallCard(household: Household) {
   <aside id="call" class="caption" aria-label="A call on a household" tabindex="-1">
     <h2 aria-live="polite">{cook_of(household)}</h2>
     // This takes the focus, so that the arrow keys scroll it and not the report behind it.
-    <div id="call-notes" role="region" aria-label="Account and statement" tabindex="0" autofocus>
+    <div
+      id="call-notes"
+      class="scrolling"
+      role="region"
+      aria-label="Account and statement"
+      tabindex="0"
+      autofocus
+    >
       <HouseholdAccount house={household.house}/>
       <Statement house={household.house}/>
     </div>
@@ -31,6 +39,7 @@ pub view CallCard(household: Household) {
           <Icon name={icons.arrow_left}/>{door(before)}
         </button>
       }
+      <NotebookButton label="Notebook"/>
       if House.of(household.house + 1) is some(after) {
         <button class="after" aria-label="Next door, {door(after)}" on.click={calling.knock(after)}>
           {door(after)}<Icon name={icons.arrow_right}/>

@@ -2,7 +2,7 @@
 import ../rules/clock { time_text }
 import ../rules/kindnesses
 import ../rules/places { House }
-import ../rules/sightings { Sighting }
+import ../rules/sightings
 import ../state/case_file
 import ../state/progress
 import ./wording { listed }
@@ -10,14 +10,16 @@ import ./wording { listed }
 pub view Statement(house: House) {
   <h3>"Statement"</h3>
   <p>
-    "The secret cook was in her kitchen whenever an unrecorded dish was set on the table. " <PotTimes/>
+    "The secret cook was in her kitchen whenever an unrecorded dish was set on the table. "
+    <PotTimes/>
   </p>
   <p>"This household saw, at the table:"</p>
   <ul class="lines sightings">
     for seen in sightings.reported_by(case_file.all_sightings, house) key seen.cook {
       <li>
         <b>{case_file.tonight.households[seen.cook].family.cook}</b> " at "
-        <time>{time_text(seen.minute)}</time> ", " <Conduct seen={seen}/>
+        <time>{time_text(seen.minute)}</time> ", {kindnesses.words(seen.kindness)}."
+        <AlibiMark minute={seen.minute}/>
       </li>
     }
   </ul>
@@ -26,13 +28,12 @@ pub view Statement(house: House) {
 pub view PotTimes() {
   live times = sightings.pot_times(case_file.tonight.dishes).map(time_text)
 
-  "The pots arrived at " <b class="pot-times">{listed(@times)}</b> "."
+  "The eight pots arrived at " <b class="pot-times">{listed(@times)}</b> "."
 }
 
 // Until the reveal, matching the times is the reader's job.
-pub view Conduct(seen: Sighting) {
-  "{kindnesses.words(seen.kindness)}."
-  if progress.is_solved and seen.is_alibi(case_file.tonight.dishes) {
-    " " <b class="verdict">"Alibi."</b>
+pub view AlibiMark(minute: Int) {
+  if progress.is_solved and sightings.is_alibi(case_file.tonight.dishes, minute) {
+    " " <b class="verdict">"Alibi"</b>
   }
 }

@@ -6,6 +6,7 @@ import ../rules/menu { Course, Food }
 import ../state/case_file
 import ../state/progress
 import ../story/dossiers { dossier }
+import ./notebook { NotebookButton }
 import ./wording { cook_of }
 
 table habit(course: Course) -> Str {
@@ -52,6 +53,7 @@ pub view Invitation() {
       </button>
     }
   </div>
+  <NotebookButton label="Read your notebook"/>
   <details>
     <summary>"Consult the Inquiry’s notes"</summary>
     <p>"These did not add up:"</p>

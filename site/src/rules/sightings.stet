@@ -33,11 +33,11 @@ pub fn pot_times(dishes: [Dish]) -> List<Int> {
     .map(pot => pot.first_stop().minute)
 }
 
-// The secret cook was in her kitchen whenever a pot arrived, so this can't be a sighting of her.
-pub fn Sighting.is_alibi(self, dishes: [Dish]) -> Bool {
-  claim result == is_pot_time(dishes, @minute)
+// The secret cook was in her kitchen whenever a pot arrived, so whoever was seen then isn't her.
+pub fn is_alibi(dishes: [Dish], minute: Int) -> Bool {
+  claim result == is_pot_time(dishes, minute)
 
-  pot_times(dishes).has(@minute)
+  pot_times(dishes).has(minute)
 }
 
 // Returns two sightings of each cook, in the order of their doors.
@@ -65,6 +65,16 @@ pub fn reported_by(sightings: [Sighting], witness: House) -> List<Sighting> {
   claim every i in 1..result.size { result[i - 1].minute <= result[i].minute }
 
   sightings.filter(seen => seen.witness == witness).sorted_by(seen => seen.minute)
+}
+
+// What was heard at these doors, by cook and then by time.
+pub fn notebook(sightings: [Sighting], doors: [House]) -> List<Sighting> {
+  claim is_permutation(result, sightings.filter(seen => doors.has(seen.witness)))
+  claim every i in 1..result.size {
+    (result[i - 1].cook, result[i - 1].minute) <= (result[i].cook, result[i].minute)
+  }
+
+  sightings.filter(seen => doors.has(seen.witness)).sorted_by(seen => (seen.cook, seen.minute))
 }
 
 // Each cook's first sighting is at a quiet minute, and her second is her alibi, if she has one.

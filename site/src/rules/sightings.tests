@@ -14,7 +14,7 @@ fn check_sightings(evening: Evening) {
   for seen in all {
     expect seen.witness != seen.cook and pots[0] <= seen.minute <= pots[7]
     expect pots.has(seen.minute) or unrecorded.all(minute => (minute - seen.minute).abs() >= 2)
-    expect seen.is_alibi(evening.dishes) == pots.has(seen.minute)
+    expect is_alibi(evening.dishes, seen.minute) == pots.has(seen.minute)
   }
 
   for house in 0..12 {

@@ -5,6 +5,7 @@ import ../rules/places { House }
 import ../story/script { Scene }
 import ./case_file
 import ./journey
+import ./progress
 import ./reading
 import ./viewpoint
 
@@ -20,6 +21,7 @@ pub fn knock(door: House) {
   viewpoint.glide()
   @house = door
   @began_at = reading.scrolled_to
+  progress.note_call(door)
 }
 
 pub fn leave() {

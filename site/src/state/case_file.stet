@@ -23,7 +23,7 @@ fn read_seed(text: Str) -> Seed? { Seed.of(try text.to_int()) }
 // The report starts again from its title, so that the new answer isn't given away.
 pub fn open(seed: Seed) {
   @times_opened += 1
-  progress.forget_answer(seed)
+  progress.forget(seed)
   reading.start_over(seed)
   router.push("?seed={seed}")
 }

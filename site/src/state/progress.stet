@@ -37,4 +37,17 @@ pub fn name(house: House) {
   if not case_file.findings.is_false_lead(house) { @answers.change(it => it[seed] = house) }
 }
 
-pub fn forget_answer(seed: Seed) { _ = @answers.change(it => it.swap_remove(seed)) }
+// The doors that the reader has called at, which last as the answers do.
+live calls = storage.slot("calls", Map<Seed, List<House>>(), area: :session, shows_notice: false)
+
+pub live called_at: List<House> = @calls.value.get(case_file.tonight.seed) else []
+
+pub fn note_call(house: House) {
+  seed = case_file.tonight.seed
+  if not @called_at.has(house) { @calls.change(it => it.get_or_insert(seed, []).push(house)) }
+}
+
+pub fn forget(seed: Seed) {
+  _ = @answers.change(it => it.swap_remove(seed))
+  _ = @calls.change(it => it.swap_remove(seed))
+}

@@ -1,0 +1,96 @@
+// The sightings that the reader has collected, and the doors that remain.
+import fields
+import extra/data_table
+import widgets/dialog
+import ../rules/clock { time_text }
+import ../rules/evening { Evening }
+import ../rules/kindnesses
+import ../rules/places { House, door }
+import ../rules/sightings { Sighting }
+import ../state/calling
+import ../state/case_file
+import ../state/progress
+import ./statement { AlibiMark, PotTimes }
+import ./wording { cook_of }
+
+pub view NotebookButton(label: Str) {
+  var is_open = false
+
+  <button class="to-notebook" on.click={@is_open = true}>{label}</button>
+  if @is_open {
+    <dialog.Dialog class="notebook" aria-label="Your notebook" on.close={@is_open = false}>
+      <header class="row">
+        <h2>"Your notebook"</h2>
+        <button class="end" on.click={@is_open = false}>"Close"</button>
+      </header>
+      <p><PotTimes/></p>
+      <div class="scrolling" role="region" aria-label="Doors and sightings" tabindex="0" autofocus>
+        <Remaining
+          on.pick={
+            @is_open = false
+            calling.knock(value)
+            Window.focus("call-notes")
+          }
+        />
+        <Entries/>
+      </div>
+    </dialog.Dialog>
+  }
+}
+
+view Remaining(on.pick: House) {
+  live houses = case_file.tonight.households
+    .map(household => household.house)
+    .filter(house => not progress.called_at.has(house))
+
+  <p class="remaining">
+    if @houses.is_empty() {
+      "No doors remain."
+    } else {
+      "{@houses.size.with_noun("door remains", "doors remain")}: "
+      for house in @houses {
+        <button class="link" on.click={on.pick(house)}>{door(house)}</button> " "
+      }
+    }
+  </p>
+}
+
+data Entry { cook: Text, time: Text, kindness: Text, witness: Text, minute: Int }
+
+Entry is fields.Fields
+
+fn entry_for(evening: Evening, seen: Sighting) -> Entry {
+  Entry {
+    cook: cook_of(evening.households[seen.cook]),
+    time: time_text(seen.minute),
+    kindness: kindnesses.words(seen.kindness),
+    witness: door(seen.witness),
+    minute: seen.minute,
+  }
+}
+
+view Entries() {
+  live columns = [
+    data_table.column("cook", "Cook", sortable: false),
+    data_table.column("time", "Time", sortable: false),
+    data_table.column("kindness", "Caught", sortable: false),
+    data_table.column("witness", "By", sortable: false),
+  ]
+  live rows = sightings.notebook(case_file.all_sightings, progress.called_at)
+    .map(seen => entry_for(case_file.tonight, seen))
+
+  // One page holds them all.
+  live table =
+    data_table.table(@rows, entry => entry.kindness, @columns, data_table.Query { page_size: 100 })
+
+  if @rows.is_empty() {
+    <p>"Nothing yet. Knock at a door, and the household will tell you whom it saw."</p>
+  } else {
+    <data_table.Table table={@table} label="Sightings" cards={false} class="tally">
+      view cell(entry, field) {
+        {@table.cell_text(entry, field)}
+        if field == "time" { <AlibiMark minute={entry.minute}/> }
+      }
+    </data_table.Table>
+  }
+}
