@@ -39,6 +39,50 @@ test "a dish can be tapped at the end of its ribbon, though others end close by"
   }
 }
 
+// Each of these dishes is clear of the others and of the key, and stands on the end of its own
+// ribbon.
+fn check_set_apart(tab: BrowserTab, kites: Str) {
+  (tips, ribbons) =
+    (tab.bounding_boxes(css("{kites} .tip")), tab.bounding_boxes(css("{kites} .ribbon")))
+  others = tab.bounding_boxes(css(".tip, figcaption"))
+  expect tips.size >= 8
+  for i, tip in tips {
+    expect others.count(other => other.overlaps(tip)) == 1
+    (x, foot) = (reader.middle(tip).0, tip.y + tip.height * 62.0 / 70.0)
+    expect (ribbons[i].y - foot).abs() < 3.0
+    expect ribbons[i].x - 1.0 < x < ribbons[i].x + ribbons[i].width + 1.0
+  }
+}
+
+test "where ribbons end together, the dishes stand apart, and a tap on each follows that dish" {
+  set_time_limit(5m)
+  (seed, width, eye_level) = each((1446, 1280, 400.0), (2718, 390, 624.0))
+  tab = open_case(seed)
+  tab.resize(width, 800)
+  read_to(tab, :ribbons, eye_level: eye_level)
+  check_set_apart(tab, ".kite")
+  for index, dish in Evening(seed).dishes {
+    if dish.food.course != :cooked or dish.declared_by is none { continue }
+    tab.tap(css(".kite[data-dish='{index}'] .tip"))
+    expect is_following(tab, dish)
+    tab.press("escape")
+  }
+
+  read_to(tab, :pots, eye_level: eye_level)
+  check_set_apart(tab, ".kite:has(.query)")
+  read_to(tab, :loose_ends, eye_level: eye_level)
+  check_set_apart(tab, ".kite")
+}
+
+test "with motion on, the dishes fly all the way to where they stand in a still picture" {
+  set_time_limit(2m)
+  (still, moving) = (open_case(1446), open_case(1446, is_still: false))
+  moving.set_frame_rate(5)
+  for tab in [still, moving] { read_to(tab, :ribbons) }
+  test_tabs.wait(3s)
+  expect moving.bounding_boxes(css(".tip")) == still.bounding_boxes(css(".tip"))
+}
+
 // Portions meet at their first and last pieces.
 test "in every bar, each portion takes the taps on its own pieces" {
   set_time_limit(5m)

@@ -8,6 +8,7 @@ import ../state/viewpoint
 import ../story/camera
 import ./balances { Balances }
 import ./lineup { Lineup }
+import ./perches { Perch }
 import ./plot { Plot }
 import ./ribbon_chart { Hours, Kites, LooseEnds }
 import ./specimen { Specimen }
@@ -38,6 +39,9 @@ view Dates(shows_home: Bool) {
 }
 
 view Cooking(shows_pots: Bool) {
+  live pots: List<Perch> = if shows_pots { perches.of_pots(@sky, case_file.tonight.dishes) } else { [] }
+  live declared = perches.of_declared_cooking(@sky, case_file.tonight.dishes, @pots)
+
   <Chart
     title="Exhibit B: the movements of the cooking"
     note="Each knot is a pair of hands."
@@ -45,13 +49,10 @@ view Cooking(shows_pots: Bool) {
   >
     <Hours plot={@sky}/>
     <g class="declared-kites" class.faded={shows_pots}>
-      <Kites
-        plot={@sky}
-        is_shown={dish => dish.food.course == :cooked and not dish.is_unrecorded()}
-      />
+      <Kites plot={@sky} flock={@declared}/>
     </g>
     if shows_pots {
-      <Kites plot={@sky} is_shown={dish => dish.recipe == :pot}/>
+      <Kites plot={@sky} flock={@pots}/>
     }
   </Chart>
 }
@@ -73,10 +74,14 @@ view Suspects() {
 }
 
 view Convergence() {
+  live unrecorded = perches.of_unrecorded(@sky, case_file.tonight.dishes)
+
   <Chart title="Exhibit B, continued" note="Every unrecorded dish, traced back.">
     <Hours plot={@sky}/>
     <LooseEnds plot={@sky}/>
-    <g class="traced"><Kites plot={@sky} is_shown={dish => dish.is_unrecorded()}/></g>
+    <g class="traced">
+      <Kites plot={@sky} flock={@unrecorded}/>
+    </g>
   </Chart>
 }
 

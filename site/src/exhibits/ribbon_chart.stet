@@ -10,6 +10,7 @@ import ../stage/cutout { Cutout }
 import ../state/case_file
 import ../state/journey
 import ./entrance { unfurling }
+import ./perches { Perch, halo_radius, halo_rise }
 import ./plot { Plot }
 import ./routes
 
@@ -24,25 +25,26 @@ pub view Hours(plot: Plot) {
   }
 }
 
-pub view Kites(plot: Plot, is_shown: fn(Dish) -> Bool) {
+pub view Kites(plot: Plot, flock: [Perch]) {
   live growth = unfurling(2600.0)
-  live ceiling = routes.level(plot, mix(F64(clock.supper), F64(clock.home_time), @growth.part))
+  live ceiling = mix(plot.base(), min(plot.top(), perches.highest_foot(plot)), @growth.part)
 
-  for index, dish in case_file.tonight.dishes if is_shown(dish) key index {
+  for perch in flock key perch.dish {
+    dish = case_file.tonight.dishes[perch.dish]
     <g
       class="dish kite"
       role="presentation"
-      data-dish={index}
+      data-dish={perch.dish}
       fill={ribbons.color(dish)}
-      on.click={journey.follow(index)}
+      on.click={journey.follow(perch.dish)}
     >
-      <Kite plot={plot} dish={dish} ceiling={@ceiling}/>
+      <Kite plot={plot} dish={dish} perch={perch} ceiling={@ceiling}/>
     </g>
   }
 }
 
-view Kite(plot: Plot, dish: Dish, ceiling: F64) {
-  live route = routes.route(plot, dish)
+view Kite(plot: Plot, dish: Dish, perch: Perch, ceiling: F64) {
+  live route = routes.route(plot, dish) + perch.tail()
   live flown = @route.filter(point => point.y >= ceiling)
   live art = food.dish(dish.recipe, dish.food)
 
@@ -59,8 +61,8 @@ view Kite(plot: Plot, dish: Dish, ceiling: F64) {
     <circle cx={@route[0].x} cy={@route[0].y} r={plot.font_size() * 0.7}/>
     <text class="query" x={@route[0].x} y={@route[0].y} dy="0.35em">"?"</text>
   }
-  <g class="tip" transform="translate({tip.x} {tip.y}) scale({plot.font_size() / 23.0})">
-    <circle class="halo" cy="-22" r="38"/>
+  <g class="tip" transform="translate({tip.x} {tip.y}) scale({perches.scale(plot)})">
+    <circle class="halo" cy={-halo_rise} r={halo_radius}/>
     <Cutout art={@art}/>
   </g>
 }
