@@ -8,7 +8,8 @@ more food than they had declared. This page is the official inquiry, in cut pape
   and works by keyboard. Escape, or scrolling on, returns to the report.
 - **Knock at a door,** from "The discrepancy" on. Tap a front door or a number under a chart, or use
   "Knock at a door", which lists all twelve and works by keyboard. Escape, or scrolling on, returns
-  to the report. A call stamps nobody, and doesn't move your place.
+  to the report, and so does even a nudge into another scene. A call stamps nobody, and doesn't move
+  your place.
 - **Name the cook** when you're asked. Each of the three exhibits has a clue. Your answer lasts
   until you close the tab, or open that case again from the end of a report.
 - **Open another case** at the end, or put `?seed=42` in the address. Seeds run from 1 to 9999.
@@ -28,13 +29,15 @@ A call shows the house at 21:00, and its card has the household's account and it
   Every other sighting is at least two minutes from the arrival of every unrecorded dish. So the
   sightings alone clear exactly the eleven innocent cooks.
 - **The notebook** gathers the sightings from the doors that you've called at, by cook and then by
-  time. It opens from a card or at the question, and lasts as your answer does.
+  time, and leads to the doors that remain. It opens from a card or at the question, and lasts as
+  your answer does.
 - **Until "Loose ends",** a call or the notebook points to the secret cook only by the sightings'
-  minutes and the kinds of food. From then on they mark the alibis, and a card says whose window the
-  unrecorded parcels came from.
+  minutes and the kinds of food. From then on they mark the alibis, a card says whose window the
+  unrecorded parcels came from, and a call on her shows the pots on her sill.
 
 Where ribbons end together, their dishes are set apart, and each ribbon runs on from its last knot
-to its own dish. At 1280 by 800 or 390 by 800, none that's in full colour covers another.
+to its own dish. At 1280 by 800 or 390 by 800, none that's in full colour covers another. That
+includes the faded dishes, which move aside when the pots appear.
 
 A dish on the table, or in a journey, is drawn by what's left in it at the minute on the clock. It's
 full with over two thirds of what it came with, half with over a third, and has a little with
@@ -76,6 +79,12 @@ Node 22.15 or later, and its page tests need Chromium.
   what has been eaten are all sums of the dishes' own records.
 - The cook's three foods fail to add up, and no others do. The Inquiry finds her, never clears her,
   and clears each of the other eleven by a food that isn't hers.
+- Each of the eleven innocent cooks is sighted at the minute when an unrecorded pot arrived. The
+  secret cook never is, nor within a minute of any unrecorded dish's arrival.
+- A household's list of parcels has a line for each dish that it was sent something from, and no
+  others. Each has that dish's kind and amount, and they're in the order given above.
+- A statement has just the sightings that its household reported, by time. The notebook has just
+  those from the doors that it's given, by cook and then by time. Remembering the doors is only tested.
 - Each seed has a different cook from the seed before it. There are twelve cooks, so they do recur.
 
 **Proved of the story**
@@ -86,7 +95,7 @@ Node 22.15 or later, and its page tests need Chromium.
   been asked. That they do get their stamps is only tested.
 - Until the scene in which the ribbons are pulled, neither the story's camera nor its choice of
   window looks at who the cook is, even between scenes. This assumes four false leads, which is
-  only tested.
+  only tested. That a call keeps the secret is only tested too.
 
 **Where the proofs stop**
 
@@ -94,8 +103,8 @@ They're about values. That the page asks for the right ones, and draws them, is 
 
 Nor do they say that a simulation finishes. Some things are checked as it runs, and would panic:
 that there's enough food to fill everyone and to send them home with more, that a dish's stops are
-in order, that there's room for it on the table, and that someone is left without an alibi. The next
-tests show that no evening panics.
+in order, that there's room for it on the table, that the exhibits leave someone uncleared, and that
+there are two minutes well clear of every arrival. The next tests show that no evening panics.
 
 **Tested on every one of the 9,999 evenings**
 
@@ -106,8 +115,13 @@ tests show that no evening panics.
 - The twelve households' books add up to the street's.
 - All eating is over before the tubs appear, and every dish has something left to put in them.
 - The cooks, amounts, times and routes haven't changed since they were published.
+- The sightings keep every rule under "The statement", above.
+- No dish sends one household two parcels, so a card's lines are the parcels themselves.
+- At 1280 by 800 and 390 by 800, the places that are worked out for the dishes on the three ribbon
+  charts keep each one that's in full colour clear of all the others, and inside the window.
 
-On generated evenings, the amounts and the dishes' routes are the same whoever the cook is.
+On generated evenings, the amounts and the dishes' routes are the same whoever the cook is. So is
+who saw whom, and doing what.
 
 **Tested in the browser**
 
@@ -134,6 +148,15 @@ On generated evenings, the amounts and the dishes' routes are the same whoever t
   bread is above its own bar, and clear of the bars, the other figures and the legend.
 - On one or two evenings: each portion that went home, each dish on a crowded table, and six dishes
   at the ends of crowded ribbons take their own taps.
+- On case 1446 at 1280 by 800, and 2718 at 390 by 800: the dishes on the ribbon charts are drawn
+  apart, each on the end of its ribbon, and all twelve declared ones take their own taps.
+- On two evenings, all twelve cards' accounts match the simulated dishes. On case 1446, so do all
+  twelve statements and the notebook, which are marked only from "Loose ends" on.
+- On one or two evenings: starting a call by door, number, list, keyboard, journey and notebook,
+  ending it, and that neither her card nor her window gives her away early.
+- On cases 8 and 9: the notebook survives a reload and Back, and is emptied by "Open the case".
+- On case 2718: the cook, the card, the clock and its buttons keep clear of each other in ten
+  windows. In two, all of a card and of the full notebook can be read, and it's enough to name her.
 
 **Not promised**
 
@@ -142,8 +165,9 @@ The whole report is one page, so a search of it finds the answer. The gossip abo
 written by hand, and isn't simulated. The towers of tubs are only roughly to scale. Nothing checks
 that the jokes are about generosity.
 
-Where ribbons end together, one dish may lie over another, which can still be followed by its ribbon
-or from the register.
+In a window with less sky than 390 by 800 has, one dish may still lie over another, which can be
+followed by its ribbon or from the register. In a crowd, a ribbon may pass behind another dish on the
+way to its own.
 
 ## Where things are
 
@@ -151,15 +175,15 @@ In site/src:
 
 | Folder | What it has |
 |-|-|
-| rules | The simulated evening, its books and the deduction, with most of the claims |
+| rules | The simulated evening, its books, the sightings and the deduction, with most of the claims |
 | art | The paper shapes, as plain functions |
 | story | The scenes, the camera, how a dish moves, and the dossiers |
-| state | The case, the reader's place and answer, and the dish that's being followed |
+| state | The case, the reader's place, answer and calls, and the dish that's being followed |
 | stage, exhibits, report | The views of the street, the charts and the captions |
 
 ## Stet's parts
 
 It uses the starter's look, icons, widgets/dialog, and extra/data_table for every table. It leaves
 out extra/zoomable, since the story moves the camera and a drag has to scroll; widgets/tooltips,
-since the charts print their figures and a finger can't hover; and widgets/shortcuts, since its only
-key is Escape.
+since the charts print their figures and a finger can't hover; widgets/tabs, since a call's card is
+read from top to bottom; and widgets/shortcuts, since its only key is Escape.
