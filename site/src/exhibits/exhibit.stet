@@ -39,7 +39,12 @@ view Dates(shows_home: Bool) {
 }
 
 view Cooking(shows_pots: Bool) {
-  live pots: List<Perch> = if shows_pots { perches.of_pots(@sky, case_file.tonight.dishes) } else { [] }
+  live pots: List<Perch> = if shows_pots {
+    perches.of_pots(@sky, case_file.tonight.dishes)
+  } else {
+    []
+  }
+
   live declared = perches.of_declared_cooking(@sky, case_file.tonight.dishes, @pots)
 
   <Chart

@@ -22,7 +22,8 @@ pub fn Plot.top(self) -> F64 {
   if @frame.clear_width() < 320.0 { 126.0 } else { 112.0 }
 }
 
-// The ribbon charts' key is short, so their dishes may fly up to here. On a phone it's only two lines.
+// The ribbon charts' key is short, so their dishes may fly up to here. On a phone it's only two
+// lines.
 pub fn Plot.below_short_key(self) -> F64 {
   if @frame.height >= 560.0 { return @top() - 18.0 }
   is_phone = @frame.left == 0.0 and not @frame.is_small and 370.0 <= @frame.width <= 680.0
