@@ -27,11 +27,11 @@ fn shows_whole_chart(tab: BrowserTab) -> Bool {
 }
 
 // Goes through a scene a little at a time, and returns false if what's wanted never shows.
-fn scroll_until(tab: BrowserTab, scene: Scene, is_shown: fn() -> Bool) -> Bool {
+fn scroll_until(tab: BrowserTab, scene: Scene, is_shown: fn() -> Bool, steps: Int = 10) -> Bool {
   eye_level = tab.bounding_box(css("#stage")).height / 2.0
-  for tenth in 3..10 {
+  for step in steps * 3 / 10..steps {
     box = tab.bounding_box(css("#scene-{scene.name}"))
-    tab.scroll_by(css("#clock"), 0.0, box.y + box.height * F64(tenth) / 10.0 - eye_level)
+    tab.scroll_by(css("#clock"), 0.0, box.y + box.height * F64(step) / F64(steps) - eye_level)
     wait(20ms)
     if is_shown() { return true }
   }
@@ -52,7 +52,9 @@ test "at 300%, the reader can read the title, see the dates and the kitchens, an
 
   expect scroll_until(tab, :invitation, () => shows_whole_chart(tab))
   expect tab.count(css(".tag [data-food]")) == 36
-  expect scroll_until(tab, :invitation, () => is_in_the_clear(tab, ".choices", "#tags"))
+
+  // The choices leave only some 70 pixels to spare, which is less than a tenth of their scene.
+  expect scroll_until(tab, :invitation, () => is_in_the_clear(tab, ".choices", "#tags"), steps: 20)
   tab.click("Lalla Zohra, No.\u{a0}8")
   expect tab.is_visible("You have named Lalla Zohra. Read on.")
   expect tab.count(css("#tableware .stamp")) == 4
