@@ -23,11 +23,11 @@ A call shows the house at 21:00, and its card has the household's account and it
   course and then largest first, with ties in the register's order. Only a parcel from its own
   declared dish is marked as returned. Each leads to its dish's journey, and once doors answer, a
   journey's "Sent home" leads back to the doors.
-- **The statement** has two sightings, of two cooks other than its own, and no kindness is told twice
-  in an evening. Every cook is sighted twice, at different minutes, from the first pot's to the
-  last's. Each innocent cook has one alibi, which is a sighting at the very minute when a pot arrived.
-  Every other sighting is at least two minutes from the arrival of every unrecorded dish. So the
-  sightings alone clear exactly the eleven innocent cooks.
+- **The statement** has two sightings, of two cooks other than its own, and no kindness is told
+  twice in an evening. Every cook is sighted twice, at different minutes, from the first pot's to
+  the last's. Each innocent cook has one alibi, which is a sighting at the very minute when a pot
+  arrived. Every other sighting is at least two minutes from the arrival of every unrecorded dish.
+  So the sightings alone clear exactly the eleven innocent cooks.
 - **The notebook** gathers the sightings from the doors that you've called at, by cook and then by
   time, and leads to the doors that remain. It opens from a card or at the question, and lasts as
   your answer does.
@@ -84,7 +84,8 @@ Node 22.15 or later, and its page tests need Chromium.
 - A household's list of parcels has a line for each dish that it was sent something from, and no
   others. Each has that dish's kind and amount, and they're in the order given above.
 - A statement has just the sightings that its household reported, by time. The notebook has just
-  those from the doors that it's given, by cook and then by time. Remembering the doors is only tested.
+  those from the doors that it's given, by cook and then by time. Remembering the doors is only
+  tested.
 - Each seed has a different cook from the seed before it. There are twelve cooks, so they do recur.
 
 **Proved of the story**
@@ -166,8 +167,8 @@ written by hand, and isn't simulated. The towers of tubs are only roughly to sca
 that the jokes are about generosity.
 
 In a window with less sky than 390 by 800 has, one dish may still lie over another, which can be
-followed by its ribbon or from the register. In a crowd, a ribbon may pass behind another dish on the
-way to its own.
+followed by its ribbon or from the register. In a crowd, a ribbon may pass behind another dish on
+the way to its own.
 
 ## Where things are
 
