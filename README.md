@@ -3,6 +3,11 @@
 Three hundred neighbours broke their fast at one table, ate until they were full, and carried home
 more food than they had declared. This page is the official inquiry, in cut paper.
 
+**An open question for the owner:** should a card count the unrecorded dishes before the reveal? The
+ticket for the gifts says to count every dish that a kitchen made. But the secret cook's card would
+then name her from the first knock, with some 1,700 against her neighbours' 100 or less, and a call
+must keep her secret. So for now they count only from "Loose ends" on.
+
 - **Scroll** to walk along Quince Street as the sun sets, and then to see the evidence.
 - **Tap any dish,** on the table or in a chart, to follow its journey. "Follow a dish" lists all 51,
   and works by keyboard. Escape, or scrolling on, returns to the report.
@@ -23,6 +28,13 @@ A call shows the house at 21:00, and its card has the household's account and it
   course and then largest first, with ties in the register's order. Only a parcel from its own
   declared dish is marked as returned. Each leads to its dish's journey, and once doors answer, a
   journey's "Sent home" leads back to the doors.
+- **The gift** is told in two sentences, between the table and "Carried home". It's the dates,
+  helpings and loaves that the other eleven households ate or carried home from the dishes that her
+  kitchen made. What her own household ate or had returned isn't a gift, and nor is passing on
+  somebody else's dish.
+- **Her place** goes by those three added together, most first, among all twelve kitchens, whichever
+  doors you've called at. Equal totals share a place, so two at "joint 3rd" are followed by 5th.
+  Everyone apologises.
 - **The statement** has two sightings, of two cooks other than its own, and no kindness is told
   twice in an evening. Every cook is sighted twice, at different minutes, from the first pot's to
   the last's. Each innocent cook has one alibi, which is a sighting at the very minute when a pot
@@ -32,8 +44,10 @@ A call shows the house at 21:00, and its card has the household's account and it
   time, and leads to the doors that remain. It opens from a card or at the question, and lasts as
   your answer does.
 - **Until "Loose ends",** a call or the notebook points to the secret cook only by the sightings'
-  minutes and the kinds of food. From then on they mark the alibis, a card says whose window the
-  unrecorded parcels came from, and a call on her shows the pots on her sill.
+  minutes and the kinds of food. So all twelve gifts and places go by the declared dishes alone.
+  From then on the unrecorded dishes count as hers, which puts her 1st, and can move others down.
+  The cards and the notebook then mark the alibis, a card says whose window the unrecorded parcels
+  came from, and a call on her shows the pots on her sill.
 
 Where ribbons end together, their dishes are set apart, and each ribbon runs on from its last knot
 to its own dish. At 1280 by 800 or 390 by 800, none that's in full colour covers another. That
