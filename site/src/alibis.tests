@@ -1,6 +1,6 @@
 // The second way to the cook, by what the households saw.
 import test_tabs { BrowserTab, css, wait }
-import ./reader { knock_at, numbers, open_case, read_to }
+import ./reader { can_read_all, knock_at, numbers, open_case, read_to }
 import ./rules/clock { time_text }
 import ./rules/evening { Evening }
 import ./rules/kindnesses
@@ -196,28 +196,6 @@ test "the notebook leads to a door that remains, even in a browser that won't sa
   expect numbers(tab, "#call h2") == [11]
   tab.press("escape")
   expect tab.bounding_box(css("#scene-invitation")) == caption
-}
-
-// Scrolls a list to its end, and checks that its lines were wholly in sight on the way.
-fn can_read_all(tab: BrowserTab, list: Str, lines: Str, window: (Int, Int)) -> Bool {
-  frame = tab.bounding_box(css(list))
-  expect frame.y >= 0.0 and frame.y + frame.height <= F64(window.1)
-  expect frame.x >= 0.0 and frame.x + frame.width <= F64(window.0)
-  expect not tab.overflows_horizontally(css("{list}, {list} div"))
-  for i in 0..tab.count(css(lines)) {
-    var line = tab.bounding_boxes(css(lines))[i]
-    if line.y + line.height > frame.y + frame.height {
-      tab.scroll_by(css(list), 0.0, (line.y - frame.y).floor())
-      line = tab.bounding_boxes(css(lines))[i]
-    }
-
-    // A list scrolls by whole pixels.
-    if line.y < frame.y - 1.0 or line.y + line.height > frame.y + frame.height + 1.0 {
-      return false
-    }
-  }
-
-  true
 }
 
 test "on a phone and in the smallest window, all of a card and of the full notebook can be read" {

@@ -61,3 +61,25 @@ pub fn knock_at(tab: BrowserTab, door: Int) {
 pub fn middle(box: BoundingBox) -> (F64, F64) {
   (box.x + box.width / 2.0, box.y + box.height / 2.0)
 }
+
+// Scrolls a list to its end, and checks that its lines were wholly in sight on the way.
+pub fn can_read_all(tab: BrowserTab, list: Str, lines: Str, window: (Int, Int)) -> Bool {
+  frame = tab.bounding_box(css(list))
+  expect frame.y >= 0.0 and frame.y + frame.height <= F64(window.1)
+  expect frame.x >= 0.0 and frame.x + frame.width <= F64(window.0)
+  expect not tab.overflows_horizontally(css("{list}, {list} div"))
+  for i in 0..tab.count(css(lines)) {
+    var line = tab.bounding_boxes(css(lines))[i]
+    if line.y + line.height > frame.y + frame.height {
+      tab.scroll_by(css(list), 0.0, (line.y - frame.y).floor())
+      line = tab.bounding_boxes(css(lines))[i]
+    }
+
+    // A list scrolls by whole pixels.
+    if line.y < frame.y - 1.0 or line.y + line.height > frame.y + frame.height + 1.0 {
+      return false
+    }
+  }
+
+  true
+}

@@ -208,8 +208,11 @@ test "a nudge into the reveal ends a call, and doesn't give the answer on its ca
   tab = open_case(7, is_still: false)
   read_to(tab, :elimination, eye_level: 20.0)
   reader.knock_at(tab, Evening(7).culprit.house + 1)
+  gift = tab.texts(css(".gift"))
+  expect gift.size == 1
   always(
-    () => tab.count(css(".steam, .sightings .verdict")) == 0,
+    () => tab.count(css(".steam, .sightings .verdict")) == 0
+      and tab.texts(css(".gift")).all(shown => [shown] == gift),
     () => {
       tab.scroll_by(css("#clock"), 0.0, 40.0)
       wait(100ms)

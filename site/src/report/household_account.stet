@@ -1,17 +1,18 @@
-// What one household declared, ate and carried home.
+// What one household declared, ate, gave and carried home.
 import fields
 import extra/data_table
 import ../rules/books { Portion }
 import ../rules/clock { time_text }
 import ../rules/dishes { Dish }
 import ../rules/evening { Evening }
+import ../rules/gifts { Rank }
 import ../rules/menu { Course }
 import ../rules/places { House }
 import ../state/case_file
 import ../state/journey
 import ../state/progress
 import ./tally { columns_after }
-import ./wording { dish_title }
+import ./wording { dish_title, listed }
 
 data Line { course: Text, declared: Int, eaten: Int, home: Int }
 
@@ -34,12 +35,34 @@ pub view HouseholdAccount(house: House) {
 
   <p class="size">"A household of " <b>{case_file.tonight.households[house].people}</b> "."</p>
   <data_table.Table table={@table} label="The household’s account" cards={false} class="tally"/>
+  <Gift house={house}/>
   <h3>"Carried home"</h3>
   <ul class="lines parcels">
     for parcel in books.parcels_of(case_file.tonight.dishes, house) key parcel.dish {
       <li><Parcel parcel={parcel} house={house}/></li>
     }
   </ul>
+}
+
+view Gift(house: House) {
+  live standing = gifts.standings(case_file.tonight.dishes, progress.known_cook)[house]
+  live amounts = Course.all.map(course => course.counted(@standing.gift.of_course(course)))
+
+  <p class="gift">
+    "Her kitchen gave the other households " <b>{listed(@amounts)}</b> ". That puts her "
+    <b>
+      if @standing.is_joint { "joint " }
+      "{@standing.rank}{suffix(@standing.rank)}"
+    </b>
+    " on the street, and she apologises."
+  </p>
+}
+
+table suffix(rank: Rank) -> Str {
+  1    => "st"
+  2    => "nd"
+  3    => "rd"
+  else => "th"
 }
 
 view Parcel(parcel: Portion, house: House) {

@@ -26,6 +26,9 @@ pub live at_window: Household? = if @is_replay {
 
 pub live is_solved = Int(reading.scene) >= Int(Scene.loose_ends)
 
+// Crediting her with the unrecorded dishes any sooner would give her away.
+pub live known_cook: House? = if @is_solved { case_file.tonight.culprit.house } else { none }
+
 // The reader's own answers, which last as long as the tab does.
 live answers = storage.slot("answers", Map<Seed, House>(), area: :session, shows_notice: false)
 
