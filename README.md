@@ -97,6 +97,12 @@ Node 22.15 or later, and its page tests need Chromium.
   secret cook never is, nor within a minute of any unrecorded dish's arrival.
 - A household's list of parcels has a line for each dish that it was sent something from, and no
   others. Each has that dish's kind and amount, and they're in the order given above.
+- A kitchen's gift is just what left its dishes, less what its own household ate or had returned.
+  A dish counts for one kitchen at most.
+- A kitchen's place is one more than the number that gave more, and is joint just when another gave
+  the same. Nobody is placed behind, or level with, someone who gave less.
+- While the cook is unknown, the gifts and places are just what the declared dishes alone would
+  give. That she's known from "Loose ends" on, and no sooner, is only tested.
 - A statement has just the sightings that its household reported, by time. The notebook has just
   those from the doors that it's given, by cook and then by time. Remembering the doors is only
   tested.
@@ -132,11 +138,13 @@ there are two minutes well clear of every arrival. The next tests show that no e
 - The cooks, amounts, times and routes haven't changed since they were published.
 - The sightings keep every rule under "The statement", above.
 - No dish sends one household two parcels, so a card's lines are the parcels themselves.
+- The gifts and places match a separate count of every mouthful and parcel, before the reveal and
+  after it. Afterwards, the secret cook is 1st on her own.
 - At 1280 by 800 and 390 by 800, the places that are worked out for the dishes on the three ribbon
   charts keep each one that's in full colour clear of all the others, and inside the window.
 
 On generated evenings, the amounts and the dishes' routes are the same whoever the cook is. So is
-who saw whom, and doing what.
+who saw whom, and doing what, and so are the gifts and places before the reveal.
 
 **Tested in the browser**
 
@@ -167,6 +175,8 @@ who saw whom, and doing what.
   apart, each on the end of its ribbon, and all twelve declared ones take their own taps.
 - On two evenings, all twelve cards' accounts match the simulated dishes. On case 1446, so do all
   twelve statements and the notebook, which are marked only from "Loose ends" on.
+- On cases 8, 1446 and 2718: cards give the right gifts and places, with ties. On case 1446, all
+  twelve count only declared dishes just before "Loose ends", and scrolling back hides her again.
 - On one or two evenings: starting a call by door, number, list, keyboard, journey and notebook,
   ending it, and that neither her card nor her window gives her away early.
 - On cases 8 and 9: the notebook survives a reload and Back, and is emptied by "Open the case".
@@ -190,7 +200,7 @@ In site/src:
 
 | Folder | What it has |
 |-|-|
-| rules | The simulated evening, its books, the sightings and the deduction, with most of the claims |
+| rules | The simulated evening, its books, gifts, sightings and deduction, with most of the claims |
 | art | The paper shapes, as plain functions |
 | story | The scenes, the camera, how a dish moves, and the dossiers |
 | state | The case, the reader's place, answer and calls, and the dish that's being followed |

@@ -64,6 +64,8 @@ pub fn standings(dishes: [Dish], known_cook: House?) -> List<Standing> {
 fn total(gift: Amounts) -> Int { gift.dates + gift.cooked + gift.bread }
 
 fn given(dishes: [Dish], house: House, course: Course, known_cook: House?) -> Size {
+  claim result == total_given(dishes, house, course, known_cook)
+
   dishes.sum(dish => {
     maker = if dish.is_unrecorded() { known_cook } else { dish.declared_by }
     if dish.food.course == course and maker == house { taken_by_others(dish, house) } else { 0 }
@@ -71,12 +73,23 @@ fn given(dishes: [Dish], house: House, course: Course, known_cook: House?) -> Si
 }
 
 fn taken_by_others(dish: Dish, house: House) -> Int {
+  claim result == dish.amount - dish.left - eaten_at(dish, house) - packed_for(dish, house)
+
   dish.stops.sum(stop => if stop.place.house == house { 0 } else { stop.eaten })
     + dish.parcels.sum(parcel => if parcel.house == house { 0 } else { parcel.amount })
 }
 
-// While the cook is unknown, the standings are just what they'd be if no pot had ever come.
-pub proof fn the_gifts_keep_the_secret(dishes: [Dish], house: House, course: Course) {
-  claim total_given(dishes, house, course, none)
-    == total_given(dishes.filter(dish => dish.declared_by is not none), house, course, none)
+// While the cook is unknown, the figures and the places go by the declared dishes and nothing else.
+pub proof fn the_gifts_keep_the_secret(dishes: [Dish], declared: [Dish]) {
+  require identical(declared, dishes.filter(dish => dish.declared_by is not none))
+  claim if standings(dishes, none) returns shown {
+    if standings(declared, none) returns without_pots { shown == without_pots }
+  }
+
+  // The places follow from the figures, so it's enough that those are the same.
+  prove every house in 0..house_count {
+    every course: Course {
+      total_given(dishes, house, course, none) == total_given(declared, house, course, none)
+    }
+  }
 }
