@@ -81,46 +81,47 @@ Node 22.15 or later, and its page tests need Chromium.
 - There are three hundred neighbours, in twelve households of different families.
 - Nobody eats from any dish before sunset.
 - No food appears in a dish or vanishes from it, and every dish ends the evening empty.
-- The supper never sets a dish down in a place that another dish has.
+- No dish is set down where another stands. That's proved in the order in which the simulation moves
+  them. That the times on the clock follow the same order isn't proved.
 - Each household eats exactly until it's full, which is at least a date, a helping and half a loaf
   a head.
 - Each household's parcels hold more dates, more cooking and more bread than its declared dishes did.
-- Every dish is of its maker's one kind, and every unrecorded dish is of the secret cook's. In each
-  course, she made more than the whole street could eat.
+- Each kitchen serves just its own kind of date, garnish and bread, and every unrecorded dish is of
+  the secret cook's kind. In each course, she made more than the whole street could eat.
 - The books balance. For each kind of food and each course, what was declared plus what went
   unrecorded equals what was eaten plus what was carried home.
 - The street's books, each household's books, the portions in the bars and the clock's count of
   what has been eaten are all sums of the dishes' own records.
-- The cook's three foods fail to add up, and no others do. The Inquiry finds her, never clears her,
-  and clears each of the other eleven by a food that isn't hers.
+- The cook's three foods fail to add up, and no others do. The Inquiry finds her and never clears
+  her. It clears each of the other eleven by a food that they serve and she doesn't.
 - Each of the eleven innocent cooks is sighted at the minute when an unrecorded pot arrived. The
   secret cook never is, nor within a minute of any unrecorded dish's arrival.
 - A household's list of parcels has a line for each dish that it was sent something from, and no
-  others. Each has that dish's kind and amount, and they're in the order given above.
+  others. Each gives the kind and the amount sent. They go by course, and then largest first.
 - A kitchen's gift is just what left its dishes, less what its own household ate or had returned.
-  A dish counts for one kitchen at most.
-- A kitchen's place is one more than the number that gave more, and is joint just when another gave
-  the same. Nobody is placed behind, or level with, someone who gave less.
-- While the cook is unknown, the gifts and places are just what the declared dishes alone would
-  give. That she's known from "Loose ends" on, and no sooner, is only tested.
+  A dish counts for one kitchen at most. Until the cook is revealed, the unrecorded dishes count for
+  nobody, and affect no gift or place.
+- A kitchen's place is one more than the number that gave more. Equal totals are joint, and no
+  others are. Nobody is placed behind, or level with, someone who gave less.
 - A statement has just the sightings that its household reported, by time. The notebook has just
-  those from the doors that it's given, by cook and then by time. Remembering the doors is only
-  tested.
+  those from the doors that you've called at, by cook and then by time.
 - Each seed has a different cook from the seed before it. There are twelve cooks, so they do recur.
 
 **Proved of the story**
 
-- A dish counts as full, half, a little or empty by exactly those thirds. None counts as eaten from
-  before sunset, refills, or counts as empty while it still holds food.
-- Only those whom the Inquiry clears are stamped, and only the false leads until the reader has
-  been asked. That they do get their stamps is only tested.
-- Until the scene in which the ribbons are pulled, neither the story's camera nor its choice of
-  window looks at who the cook is, even between scenes. This assumes four false leads, which is
-  only tested. That a call keeps the secret is only tested too.
+- A dish is full with over two thirds left, half with over a third, and has a little with any less.
+  None looks eaten from before sunset, refills, or looks empty while it still holds food.
+- Only those whom the Inquiry clears are stamped, and only the false leads until you've scrolled
+  past the question. That they do get their stamps is only tested.
+- Until "Loose ends", the camera's path and the choice of open window don't use the cook's name.
+  They could still find her from the list of who's cleared, so it's only tested that they keep her
+  secret, and that a call does. The proof assumes four false leads, which is tested on every evening.
 
 **Where the proofs stop**
 
-They're about values. That the page asks for the right ones, and draws them, is only tested.
+The proofs cover what's worked out, and not what's on the screen. It's only tested that the page
+shows the right figures and pictures, remembers the doors that you've called at, and starts counting
+the unrecorded dishes as the cook's at "Loose ends".
 
 Nor do they say that a simulation finishes. Some things are checked as it runs, and would panic:
 that there's enough food to fill everyone and to send them home with more, that a dish's stops are
