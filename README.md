@@ -8,7 +8,8 @@ ticket for the gifts says to count every dish that a kitchen made. But the secre
 then name her from the first knock, with some 1,700 against her neighbours' 100 or less, and a call
 must keep her secret. So for now they count only from "Loose ends" on.
 
-- **Scroll** to walk along Quince Street as the sun sets, and then to see the evidence.
+- **Scroll** to walk along Quince Street as the sun sets, and then to see the evidence. Space, Page
+  Down and Page Up bring every line of every caption into sight, in any window.
 - **Tap any dish,** on the table or in a chart, to follow its journey. "Follow a dish" lists all 51,
   and works by keyboard. Escape, or scrolling on, returns to the report.
 - **Knock at a door,** from "The discrepancy" on. Tap a front door or a number under a chart, or use

@@ -1,4 +1,5 @@
 // Someone who reads a page at a time must be shown every clue before the question.
+import random
 import test_tabs { BrowserTab, css, wait }
 import ./reader { open_case }
 
@@ -64,18 +65,15 @@ test "paging from one end to the other brings every line of all 22 captions whol
   }
 }
 
-type Width = Int where 400 <= it <= 2000
-type Height = Int where 240 <= it <= 2000
-
-test "in any window, a page moves the report on, and keeps a whole line of the last in sight" (
-  width: Width,
-  height: Height,
-) {
+test "in any window, a page moves the report on, and keeps a whole line of the last in sight" {
   set_time_limit(5m)
+  var rng = random.new(1)
+  drawn = List.filled_by(16, _ => (rng.between(400, 2000), rng.between(240, 2000)))
   tab = open_case(1446)
-  for window in [(Int(width), Int(height)), (320, 568), (480, 500), (568, 300)] {
+  for window in [(400, 240), (400, 612), (320, 568), (480, 500), (568, 300)] + drawn {
     tab.resize(window.0, window.1)
     wait(50ms)
+    expect turn_page(tab, "home") == 0.0
     room = F64(window.1) - top_of_the_page(tab, window)
     for (forward, back) in [("space", "shift+space"), ("pagedown", "pageup")] {
       expect room / 2.0 < turn_page(tab, forward) <= room - line_height

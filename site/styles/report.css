@@ -1,5 +1,12 @@
 /* The captions. They scroll beside the street in a wide window, and beneath it in a tall one. */
 
+/* A page of scrolling leaves out what's covered, and repeats a line or so of the page before. This
+   also keeps a control that takes the focus in sight. */
+:root {
+  --covered: 0px;
+  scroll-padding-block: calc(var(--covered) + 1rem) 1rem;
+}
+
 #report {
   position: relative;
   z-index: 1;
@@ -168,9 +175,8 @@ section .caption > h2:first-child::before {
 }
 
 @media (orientation: portrait) {
-  /* A control that takes the focus mustn't end up behind the street. */
-  #report :is(button, input, summary) {
-    scroll-margin-top: calc(var(--stage-height) + 1rem);
+  :root {
+    --covered: var(--stage-height);
   }
 
   #report {

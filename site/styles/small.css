@@ -3,7 +3,7 @@
 @media (orientation: landscape) and ((width < 568px) or (height < 300px)) {
   :root {
     --header: 1.5rem;
-    scroll-padding-top: var(--header);
+    --covered: var(--header);
   }
 
   #tags {
