@@ -58,6 +58,11 @@ pub fn knock_at(tab: BrowserTab, door: Int) {
   tab.click(css(".door-list button:nth-child({door})"))
 }
 
+pub fn follow(tab: BrowserTab, dish: Str) {
+  tab.click("Follow a dish")
+  tab.click(dish)
+}
+
 pub fn middle(box: BoundingBox) -> (F64, F64) {
   (box.x + box.width / 2.0, box.y + box.height / 2.0)
 }
