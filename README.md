@@ -16,6 +16,10 @@ must keep her secret. So for now they count only from "Loose ends" on.
   "Knock at a door", which lists all twelve and works by keyboard. Escape, or scrolling on, returns
   to the report, and so does even a nudge into another scene. A call stamps nobody, and doesn't move
   your place.
+- **While a call or a journey is open,** Home, End, Page Up, Page Down, Space and the up and down
+  arrows scroll its card, and never the report. Space still presses a focused button, and an open
+  notebook or list keeps its own keys. "Scrolling on" is by wheel, finger or scroll bar. Once a key
+  has scrolled a journey's list, it stops following the dish until you press Play or a stop.
 - **Name the cook** when you're asked. Each of the three exhibits has a clue. Your answer lasts
   until you close the tab, or open that case again from the end of a report.
 - **Open another case** at the end, or put `?seed=42` in the address. Seeds run from 1 to 9999.
@@ -213,4 +217,5 @@ In site/src:
 It uses the starter's look, icons, widgets/dialog, and extra/data_table for every table. It leaves
 out extra/zoomable, since the story moves the camera and a drag has to scroll; widgets/tooltips,
 since the charts print their figures and a finger can't hover; widgets/tabs, since a call's card is
-read from top to bottom; and widgets/shortcuts, since its only key is Escape.
+read from top to bottom; and widgets/shortcuts, since its only keys are Escape and those that scroll,
+with no commands to list.

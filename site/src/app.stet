@@ -1,4 +1,5 @@
 import ./report/call_card { CallCard }
+import ./report/card_keys
 import ./report/door_list { KnockButton }
 import ./report/journey_card { JourneyCard }
 import ./report/register { RegisterButton }
@@ -16,6 +17,7 @@ view Page() {
     class.following={journey.followed is not none}
     class.calling={calling.house is not none}
     class.returning={reading.is_returning}
+    on.keydown={card_keys.scroll_card(event)}
     on.keydown.escape={
       journey.leave()
       calling.leave()

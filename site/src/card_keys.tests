@@ -161,3 +161,16 @@ test "Space presses a card's button, and an open notebook or list keeps its own 
   tab.press_in("Back to the report", "space")
   expect tab.count(css("#call")) == 0 and tab.bounding_box(css("#report")) == report
 }
+
+test "a journey's list goes back to the dish's stop at Play, or when it's opened again" {
+  set_time_limit(2m)
+  tab = open_question()
+  follow(tab, dates)
+  tab.click("Play")
+  tab.click("Pause")
+  for is_reopened in [false, true] {
+    tab.press(if is_reopened { "home" } else { "end" })
+    if is_reopened { follow(tab, dates) } else { tab.click("Play") }
+    expect shows(tab, ".custody", "[aria-current]")
+  }
+}

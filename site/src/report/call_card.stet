@@ -17,7 +17,6 @@ pub view CallCard(household: Household) {
 
   <aside id="call" class="caption" aria-label="A call on a household" tabindex="-1">
     <h2 aria-live="polite">{cook_of(household)}</h2>
-    // This takes the focus, so that the arrow keys scroll it and not the report behind it.
     <div
       id="call-notes"
       class="scrolling"

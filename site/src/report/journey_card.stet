@@ -21,6 +21,7 @@ pub view JourneyCard(dish: Dish) {
   live reached = dish.stops.find_last_where(stop => stop.minute <= viewpoint.whole_minute)
 
   task keep_stop_in_sight {
+    run while not journey.is_browsing
     restart on @reached, journey.times_begun, viewpoint.frame
 
     if @reached is some(index) { Window.scroll_into_view("stop-{index}") }

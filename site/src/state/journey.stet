@@ -13,6 +13,9 @@ pub var is_playing = false
 pub var times_begun = 0
 var began_at = 0.0
 
+// The reader has scrolled the list of stops by a key, so it mustn't go back to the dish's.
+pub var is_browsing = false
+
 pub live dish: Dish? = @followed.map(index => case_file.tonight.dishes[index])
 
 pub fn follow(index: Size) {
@@ -21,24 +24,28 @@ pub fn follow(index: Size) {
   chosen = case_file.tonight.dishes[index]
   @followed = index
   @times_begun += 1
+  @is_browsing = false
   @began_at = reading.scrolled_to
   @is_playing = not reading.prefers_stillness
   @minute = F64(if @is_playing { chosen.first_stop().minute } else { chosen.last_stop().minute })
 }
 
 pub fn pause() { @is_playing = false }
+pub fn browse() { @is_browsing = true }
 
 // Goes on from where it was paused, or starts again if the journey is over.
 pub fn play() {
   chosen = @dish else return
   if @minute >= F64(chosen.last_stop().minute) { skip_to(chosen.first_stop().minute) }
   @is_playing = true
+  @is_browsing = false
 }
 
 pub fn skip_to(stop_minute: Int) {
   viewpoint.glide()
   @minute = F64(stop_minute)
   @is_playing = false
+  @is_browsing = false
 }
 
 pub fn leave() {
