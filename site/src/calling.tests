@@ -1,6 +1,8 @@
 // Calling at a door, and the household's account.
 import test_tabs { BrowserTab, css, wait }
-import ./reader { front_door, numbers, open_case, open_window, read_to, stamped_doors, under_chart }
+import ./reader {
+  front_door, numbers, open_case, open_window, read_to, stamped_doors, tab_to, under_chart,
+}
 import ./rules/clock { time_text }
 import ./rules/evening { Evening }
 import ./rules/menu { Course }
@@ -183,15 +185,6 @@ test "at the finding, only she says that it was nothing" {
   expect tab.texts(css(".speech")) == ["It was nothing, really."]
   tab.click(css("#call .after"))
   expect tab.texts(css(".speech")) == ["You’re not leaving?"] and tab.count(css(".steam")) == 0
-}
-
-fn tab_to(tab: BrowserTab, target: Str) {
-  for _ in 0..30 {
-    if tab.is_focused(target) { return }
-    tab.press("tab")
-  }
-
-  expect tab.is_focused(target)
 }
 
 test "any door can be called at by keyboard alone, and the arrow keys then stay in the card" {

@@ -63,6 +63,15 @@ pub fn follow(tab: BrowserTab, dish: Str) {
   tab.click(dish)
 }
 
+pub fn tab_to(tab: BrowserTab, target: Str) {
+  for _ in 0..30 {
+    if tab.is_focused(target) { return }
+    tab.press("tab")
+  }
+
+  expect tab.is_focused(target)
+}
+
 pub fn middle(box: BoundingBox) -> (F64, F64) {
   (box.x + box.width / 2.0, box.y + box.height / 2.0)
 }
