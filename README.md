@@ -20,6 +20,9 @@ must keep her secret. So for now they count only from "Loose ends" on.
   arrows scroll its card, and never the report. Space still presses a focused button, and an open
   notebook or list keeps its own keys. "Scrolling on" is by wheel, finger or scroll bar. Once a key
   has scrolled a journey's list, it stops following the dish until you press Play or a stop.
+- **Escape or "Back to the report"** gives the focus back to "Read your notebook", "Knock at a door"
+  or "Follow a dish", if one of them began the call or journey, and leaves the report where it is.
+  If several were used along the way, it's the first.
 - **Name the cook** when you're asked. Each of the three exhibits has a clue. Your answer lasts
   until you close the tab, or open that case again from the end of a report.
 - **Open another case** at the end, or put `?seed=42` in the address. Seeds run from 1 to 9999.

@@ -8,6 +8,7 @@ import ./stage/clock_tag { ClockTag }
 import ./stage/stage { Stage }
 import ./state/calling
 import ./state/case_file
+import ./state/detour
 import ./state/journey
 import ./state/reading
 
@@ -18,10 +19,7 @@ view Page() {
     class.calling={calling.house is not none}
     class.returning={reading.is_returning}
     on.keydown={card_keys.scroll_card(event)}
-    on.keydown.escape={
-      journey.leave()
-      calling.leave()
-    }
+    on.keydown.escape={detour.end()}
   >
     <div id="tags">
       <ClockTag/>

@@ -3,6 +3,7 @@ import icons { Icon }
 import ../rules/households { Household }
 import ../rules/places { House, door }
 import ../state/calling
+import ../state/detour
 import ./household_account { HouseholdAccount }
 import ./notebook { NotebookButton }
 import ./statement { Statement }
@@ -44,7 +45,7 @@ pub view CallCard(household: Household) {
           {door(after)}<Icon name={icons.arrow_right}/>
         </button>
       }
-      <button class="primary" on.click={calling.leave()}>"Back to the report"</button>
+      <button class="primary" on.click={detour.end()}>"Back to the report"</button>
     </div>
   </aside>
 }

@@ -2,12 +2,13 @@
 import widgets/dialog
 import ../state/calling
 import ../state/case_file
+import ../state/detour { Opener }
 import ./wording { cook_of }
 
 pub view KnockButton() {
   var is_open = false
 
-  <button on.click={@is_open = true}>"Knock at a door"</button>
+  <button id={Opener.doors.id} on.click={@is_open = true}>"Knock at a door"</button>
   if @is_open {
     <dialog.Dialog class="doors" aria-label="The twelve doors" on.close={@is_open = false}>
       <header class="row">
@@ -19,6 +20,7 @@ pub view KnockButton() {
           <button
             on.click={
               @is_open = false
+              detour.begin_from(:doors)
               calling.knock(household.house)
               Window.focus("call-notes")
             }

@@ -5,6 +5,7 @@ import ../rules/dishes { Dish }
 import ../rules/places { door }
 import ../state/calling
 import ../state/case_file
+import ../state/detour
 import ../state/journey
 import ../state/progress
 import ../state/viewpoint
@@ -53,7 +54,7 @@ pub view JourneyCard(dish: Dish) {
       <Fate dish={dish}/>
     </div>
     <div class="row">
-      <button class="primary" on.click={journey.leave()}>"Back to the report"</button>
+      <button class="primary" on.click={detour.end()}>"Back to the report"</button>
       <button on.click={if journey.is_playing { journey.pause() } else { journey.play() }}>
         <Icon name={if journey.is_playing { icons.pause } else { icons.play }}/>
         if journey.is_playing { "Pause" } else { "Play" }

@@ -9,14 +9,16 @@ import ../rules/places { House, door }
 import ../rules/sightings { Sighting }
 import ../state/calling
 import ../state/case_file
+import ../state/detour { Opener }
 import ../state/progress
 import ./statement { AlibiMark, PotTimes }
 import ./wording { cook_of }
 
-pub view NotebookButton(label: Str) {
+// The one on a card is no `opener`, since it goes when the call does.
+pub view NotebookButton(label: Str, opener: Opener? = none) {
   var is_open = false
 
-  <button class="to-notebook" on.click={@is_open = true}>{label}</button>
+  <button id={opener?.id} class="to-notebook" on.click={@is_open = true}>{label}</button>
   if @is_open {
     <dialog.Dialog class="notebook" aria-label="Your notebook" on.close={@is_open = false}>
       <header class="row">
@@ -28,6 +30,7 @@ pub view NotebookButton(label: Str) {
         <Remaining
           on.pick={
             @is_open = false
+            if opener is some(button) { detour.begin_from(button) }
             calling.knock(value)
             Window.focus("call-notes")
           }

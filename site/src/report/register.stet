@@ -5,6 +5,7 @@ import widgets/dialog
 import ../rules/clock { time_text }
 import ../rules/evening { Evening }
 import ../state/case_file
+import ../state/detour { Opener }
 import ../state/journey
 import ./wording { dish_title }
 
@@ -38,7 +39,7 @@ fn entries(evening: Evening) -> List<Entry> {
 pub view RegisterButton() {
   var is_open = false
 
-  <button on.click={@is_open = true}>"Follow a dish"</button>
+  <button id={Opener.register.id} on.click={@is_open = true}>"Follow a dish"</button>
   if @is_open {
     <dialog.Dialog class="register" aria-label="Register of dishes" on.close={@is_open = false}>
       <header class="row">
@@ -48,6 +49,7 @@ pub view RegisterButton() {
       <Register
         on.pick={
           @is_open = false
+          detour.begin_from(:register)
           journey.follow(value)
           Window.focus("journey")
         }

@@ -53,7 +53,7 @@ pub view Invitation() {
       </button>
     }
   </div>
-  <NotebookButton label="Read your notebook"/>
+  <NotebookButton label="Read your notebook" opener={:notebook}/>
   <details>
     <summary>"Consult the Inquiry’s notes"</summary>
     <p>"These did not add up:"</p>
