@@ -1,7 +1,7 @@
 // The answer is further down the same page, so only the reader may move the report on.
 import random
 import sim { always }
-import test_tabs { BrowserTab, css, wait }
+import test_tabs { BrowserTab, css, role, wait }
 import ./reader { open_case, read_to }
 import ./story/script { Scene }
 
@@ -200,4 +200,38 @@ test "a swipe beside the register doesn't move the report behind it" {
 
   read_to(tab, :elimination)
   expect is_reading(tab, :elimination, 400.0)
+}
+
+fn shows_no_such_case(tab: BrowserTab, window: (Int, Int)) -> Bool {
+  top = if window.1 >= window.0 { tab.bounding_box(css("#stage")).height } else { 0.0 }
+  tab.has_text(role(:alert), "There is no such case")
+    and tab.bounding_boxes(css("h1, #report [role=alert]"))
+      .all(box => top <= box.y and box.y + box.height <= F64(window.1))
+}
+
+test "an address with no such case opens at the title, and case 1446 keeps all that it had" {
+  set_time_limit(2m)
+  tab = open_case(1446)
+  read_to(tab, :invitation)
+  tab.click("Ibu Ratna, No.\u{a0}2")
+  reader.knock_at(tab, 3)
+  sightings = tab.texts(css(".sightings time"))
+  read_to(tab, :finding)
+
+  tab.visit("/?seed={each("10000", "0", "abc")}")
+  wait(100ms)
+  expect shows_no_such_case(tab, (1280, 800))
+  tab.reload()
+  wait(100ms)
+  expect shows_no_such_case(tab, (1280, 800))
+
+  tab.back()
+  wait(100ms)
+  expect is_reading(tab, :finding, 400.0)
+  expect tab.texts(css("#scene-finding h2")) == ["Lalla Zohra, No. 8"]
+  expect tab.has_text(css("#scene-finding"), "You named Ibu Ratna")
+  read_to(tab, :invitation)
+  tab.click("Read your notebook")
+  expect sightings.size == 2
+  expect tab.texts(css(".notebook tbody tr > :nth-child(2)")).sorted() == sightings
 }
