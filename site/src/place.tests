@@ -235,3 +235,51 @@ test "an address with no such case opens at the title, and case 1446 keeps all t
   expect sightings.size == 2
   expect tab.texts(css(".notebook tbody tr > :nth-child(2)")).sorted() == sightings
 }
+
+// This history has two addresses with no such case, and case 1446's own between them.
+test "however such an address is come to, it shows its warning, and only reading on moves case 1446" {
+  set_time_limit(5m)
+  var rng = random.new(each(1, 2))
+  var at = 2, left_at = Scene.title
+  tab = open_case(0)
+
+  // The first two share a page, and the third loads its own.
+  open_from_the_end(tab, 1446, 400.0)
+  tab.visit("/?seed=abc")
+  for window in windows + [(400, 240), (568, 300), (320, 568)] {
+    eye_level = resize(tab, window)
+    if rng.below(3) > 0 {
+      left_at = Scene.all[rng.between(1, Scene.all.size - 2)]
+      read_to(tab, left_at, eye_level: eye_level)
+    } else if at != 1 {
+      // A nudge that stays at the title isn't reading on.
+      tab.scroll_by(css("#clock"), 0.0, 30.0)
+    }
+
+    if rng.below(4) == 0 {
+      tab.reload()
+    } else if at == 0 or (at == 1 and rng.below(3) == 0) {
+      tab.forward()
+      at += 1
+    } else {
+      tab.back()
+      at -= 1
+    }
+
+    wait(100ms)
+    expect scene_in_sight(tab, eye_level) == if at == 1 { left_at } else { Scene.title }
+    expect at == 1 or shows_no_such_case(tab, window)
+  }
+}
+
+test "the title and the warning are both in sight in any window" {
+  set_time_limit(2m)
+  tab = open_case(10000)
+  for window in windows
+      + [(400, 240), (568, 300), (1200, 240), (1920, 330), (320, 568), (480, 500)] {
+    _ = resize(tab, window)
+    tab.reload()
+    wait(100ms)
+    expect shows_no_such_case(tab, window)
+  }
+}
