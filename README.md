@@ -26,6 +26,9 @@ must keep her secret. So for now they count only from "Loose ends" on.
 - **Name the cook** when you're asked. Each of the three exhibits has a clue. Your answer lasts
   until you close the tab, or open that case again from the end of a report.
 - **Open another case** at the end, or put `?seed=42` in the address. Seeds run from 1 to 9999.
+  An address with any other always opens at the title of case 1446, and says "There is no such
+  case". That leaves case 1446's place, answer and notebook alone. Reading on past the title is
+  reading case 1446, and moves its place.
 - **Come back to a case,** by Back, Forward, a reload or its address, and you're at the scene where
   you last left it in that tab, whatever has happened to the window. "Open the case" and a new tab
   start at the title, and so does a case whose place the page can't know.

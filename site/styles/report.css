@@ -54,7 +54,7 @@ main.returning {
 }
 
 .caption h1 {
-  font-size: clamp(2.6rem, 4.9vw, 4.7rem);
+  font-size: clamp(2.6rem, min(4.9vw, 17svh), 4.7rem);
   line-height: 0.95;
   letter-spacing: -0.025em;
 }

@@ -9,15 +9,15 @@ import ./wording { listed }
 pub view Title() {
   <p class="kicker">"Quince Street Iftar Committee · Case {case_file.tonight.seed}"</p>
   <h1>"An Inquiry " <i>"into the"</i> " Leftovers"</h1>
-  <p class="standfirst">
-    "Three hundred neighbours broke their fast at one table, ate until they were full, and carried "
-    "home more food than they had brought. Somebody is responsible."
-  </p>
   if case_file.is_unknown_case {
     <p class="aside" role="alert">
       "There is no such case. They run from 1 to 9999, so here is another."
     </p>
   }
+  <p class="standfirst">
+    "Three hundred neighbours broke their fast at one table, ate until they were full, and carried "
+    "home more food than they had brought. Somebody is responsible."
+  </p>
   <p class="aside"><Icon name={icons.arrow_down}/>" Scroll to hear the evidence"</p>
 }
 

@@ -11,7 +11,7 @@ const usual_seed = 1446
 
 pub var times_opened = 0
 
-live asked_for: Seed? = read_seed(router.query("seed") else "{usual_seed}")
+pub live asked_for: Seed? = read_seed(router.query("seed") else "{usual_seed}")
 
 pub live is_unknown_case = @asked_for is none
 pub live tonight = Evening(@asked_for else usual_seed)

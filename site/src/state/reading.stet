@@ -12,9 +12,10 @@ pub var is_returning = true
 var times_returned = 0
 
 // Each case has its own place, so one case is never drawn at the place that another had reached.
-var places = Map<Seed, F64>()
+// So does an address with no such case, under none, but only until the reader next arrives anywhere.
+var places = Map<Seed?, F64>()
 
-pub live scrolled_to = @places.get(case_file.tonight.seed) else 0.0
+pub live scrolled_to = @places.get(case_file.asked_for) else 0.0
 
 // Someone who has asked for less motion gets a still picture for each scene.
 pub live position = if @prefers_stillness { @scrolled_to.round() } else { @scrolled_to }
@@ -22,10 +23,13 @@ pub live scene = script.scene_at(@position)
 
 // A browser keeps its place in pixels, which is another scene once the window has changed size.
 task keep_place {
-  restart on case_file.tonight.seed, @times_returned
+  restart on case_file.asked_for, @times_returned
 
-  seed = case_file.tonight.seed
-  if not @places.has(seed) { @places[seed] = bookmarks.find(seed) }
+  _ = @places.swap_remove(none)
+  if case_file.asked_for is some(seed) and not @places.has(seed) {
+    @places[seed] = bookmarks.find(seed)
+  }
+
   @is_returning = true
   await next_draw()
   measure(is_displaced: true)
@@ -69,6 +73,14 @@ pub fn start_over(seed: Seed) {
   Window.scroll("html", 0, 0)
 }
 
+// The case that stands in for an unknown one keeps its place until the reader leaves the title.
+fn move_to(place: F64) {
+  stays_at_title = @scene == :title and script.scene_at(place) == :title
+  @places[case_file.asked_for] = place
+  if case_file.is_unknown_case and stays_at_title { return }
+  mark_place(case_file.tonight.seed, place)
+}
+
 fn mark_place(seed: Seed, place: F64) {
   @places[seed] = place
   bookmarks.save(seed, place)
@@ -99,7 +111,7 @@ fn measure(is_displaced: Bool) {
   if is_displaced {
     return_to_place(report, eye_level)
   } else {
-    mark_place(case_file.tonight.seed, position_at(eye_level))
+    move_to(position_at(eye_level))
   }
 }
 
