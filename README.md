@@ -74,6 +74,12 @@ The smallest wide window is **400 by 240**. In one that's under 568 across or un
 you zoom in, each picture and its caption take turns as you scroll. Where the bars are too thin for
 their figures, as on a phone, a household's two figures stand above both of its bars.
 
+The browser's **font may be from 16 to 24, in wide windows from 640 by 330 up.** The captions, the
+cards, the clock and the charts' headings and keys grow with it. Each chart can still be seen whole,
+and each card keeps its buttons. A larger font needs a larger window for the same layout, so at 24
+the picture and its caption take turns under 852 across or 450 high. A chart's own figures are sized
+by the window, and not by the font. Changing the font doesn't move your place.
+
 If your device asks for less motion, each scene is a still picture, and a journey opens at its last
 stop. Either way, its list opens with the pictured stop in sight.
 
@@ -82,7 +88,8 @@ Node 22.15 or later, and its page tests need Chromium.
 
     stet run --watch    # serves the page
     stet prove          # proves the claims
-    stet test           # runs the tests
+    stet test           # runs the tests, and with --scripts a few more with a font of 24
+    slow/every_font.sh  # runs the tests of fonts at each size from 17 to 24
     stet release        # writes the site to site/dist
 
 ## The rules that it keeps

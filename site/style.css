@@ -8,6 +8,8 @@
 
 @palette { color: #a8352a; gray: warm }
 
+/* A larger font needs a larger window for the same layout, so each size in a media query is written
+   as max(568px, 35.5rem) is. Frame.text_scale does the same for the room round a chart. */
 :root {
   --paper: #fbf3e0;
   --ink: #2b1e33;

@@ -24,7 +24,12 @@ pub fn shows_whole_chart(tab: BrowserTab) -> Bool {
 }
 
 // Goes through a scene a little at a time, and returns false if what's wanted never shows.
-pub fn scroll_until(tab: BrowserTab, scene: Scene, is_shown: fn() -> Bool, steps: Int = 10) -> Bool {
+pub fn scroll_until(
+  tab: BrowserTab,
+  scene: Scene,
+  is_shown: fn() -> Bool,
+  steps: Int = 10,
+) -> Bool {
   eye_level = tab.bounding_box(css("#stage")).height / 2.0
   for step in steps * 3 / 10..steps {
     box = tab.bounding_box(css("#scene-{scene.name}"))

@@ -90,8 +90,12 @@
 
 .ways-on {
   display: grid;
-  grid-template-columns: 1fr auto 1fr;
+  grid-template-columns: repeat(3, 1fr);
   gap: 0.3rem;
+}
+
+.ways-on > button {
+  padding-inline: 0.2rem;
 }
 
 .ways-on .to-notebook {
@@ -159,7 +163,7 @@ dialog.notebook > *,
   text-decoration: underline;
 }
 
-@media (max-width: 560px), (max-height: 560px) {
+@media (max-width: max(560px, 35rem)), (max-height: max(560px, 35rem)) {
   dialog.notebook {
     gap: 0.3rem;
     padding: 0.5rem 0.7rem;
@@ -173,7 +177,7 @@ dialog.notebook > *,
   }
 }
 
-@media (orientation: portrait), (max-height: 560px) {
+@media (orientation: portrait), (max-height: max(560px, 35rem)) {
   #call {
     gap: 0.4rem;
     padding: 0.7rem;

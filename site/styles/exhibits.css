@@ -24,14 +24,16 @@
   flex-wrap: wrap;
   align-items: center;
   gap: 0 1em;
+  container-type: inline-size;
   color: #e5dcf2;
   font: 1rem/1.3 var(--serif);
 }
 
+/* The chart leaves room for one line of this. */
 #exhibit figcaption b {
   width: 100%;
   color: var(--paper);
-  font-size: 1.55em;
+  font-size: min(1.55em, 5.6cqw);
 }
 
 .figure {
@@ -187,7 +189,7 @@
   }
 }
 
-@media (max-width: 700px), (max-height: 560px) {
+@media (max-width: max(700px, 43.75rem)), (max-height: max(560px, 35rem)) {
   #exhibit figcaption {
     top: 2.5rem;
     gap: 0 0.6em;

@@ -1,6 +1,6 @@
 /* A small, wide window has no room for a caption beside its picture, so the two take turns. */
 
-@media (orientation: landscape) and ((width < 568px) or (height < 300px)) {
+@media (orientation: landscape) and ((width < max(568px, 35.5rem)) or (height < max(300px, 18.75rem))) {
   :root {
     --header: 1.5rem;
     --covered: var(--header);
@@ -83,7 +83,7 @@
   #call {
     inset: var(--header) auto 0 0;
     gap: 0.3rem;
-    width: min(60%, 320px);
+    width: min(60%, max(320px, 20rem));
     height: auto;
     margin: 0;
     padding: 0.5rem;

@@ -135,7 +135,7 @@
 }
 
 /* Beside the report, the tags have only the street's width. */
-@media (orientation: landscape) and ((max-width: 800px) or (max-height: 560px)) {
+@media (orientation: landscape) and ((max-width: max(800px, 50rem)) or (max-height: max(560px, 35rem))) {
   #tags {
     inset: 0.4rem 0.4rem auto var(--column);
     justify-content: end;
@@ -144,7 +144,7 @@
   }
 }
 
-@media (orientation: portrait), (max-width: 800px), (max-height: 560px) {
+@media (orientation: portrait), (max-width: max(800px, 50rem)), (max-height: max(560px, 35rem)) {
   #tags > :is(p, button) {
     min-height: 1.6rem;
     padding: 0.1rem 0.4rem;

@@ -15,19 +15,26 @@ pub fn Plot.column(self, house: House) -> F64 { @place(Point { x: house_middle(h
 pub fn Plot.column_width(self) -> F64 { house_width / camera.overview(@frame).pixel }
 pub fn Plot.is_cramped(self) -> Bool { @column_width() < 52.0 }
 
-// The heading and the key go above this. They take another line in a narrow sky.
-pub fn Plot.top(self) -> F64 {
-  if @frame.is_small { return 76.0 }
-  if @frame.height >= 560.0 { return 150.0 }
-  if @frame.clear_width() < 320.0 { 126.0 } else { 112.0 }
+// The heading and the key go above this.
+pub fn Plot.top(self) -> F64 { @frame.text_scale * room_for_key(@frame.at_usual_font()) }
+
+// The ribbon charts' key is short, so their dishes may fly up to here.
+pub fn Plot.below_short_key(self) -> F64 {
+  @frame.text_scale * room_for_short_key(@frame.at_usual_font())
 }
 
-// The ribbon charts' key is short, so their dishes may fly up to here. On a phone it's only two
-// lines.
-pub fn Plot.below_short_key(self) -> F64 {
-  if @frame.height >= 560.0 { return @top() - 18.0 }
-  is_phone = @frame.left == 0.0 and not @frame.is_small and 370.0 <= @frame.width <= 680.0
-  if is_phone { 76.0 } else { @top() - 8.0 }
+// A key takes another line in a narrow sky.
+fn room_for_key(frame: Frame) -> F64 {
+  if frame.is_small { return 76.0 }
+  if frame.height >= 560.0 { return 150.0 }
+  if frame.clear_width() < 320.0 { 126.0 } else { 112.0 }
+}
+
+// On a phone it's only two lines.
+fn room_for_short_key(frame: Frame) -> F64 {
+  if frame.height >= 560.0 { return room_for_key(frame) - 18.0 }
+  is_phone = frame.left == 0.0 and not frame.is_small and 370.0 <= frame.width <= 680.0
+  if is_phone { 76.0 } else { room_for_key(frame) - 8.0 }
 }
 
 pub fn Plot.base(self) -> F64 { @place(Point { x: 0.0, y: above_the_roofs }).y - 8.0 }

@@ -5,9 +5,9 @@ import ./journey
 
 // The buttons that can begin one.
 pub table Opener | id: Literal {
-  notebook | "open-notebook"
-  doors | "open-doors"
-  register | "open-register"
+  notebook       | "open-notebook"
+  doors          | "open-doors"
+  register       | "open-register"
 }
 
 var opener: Opener? = none

@@ -1,4 +1,5 @@
 // How far down the report the reader is, and how much room the stage has.
+import browser
 import page { Rect }
 import ../rules/seeds { Seed }
 import ../story/camera { Frame }
@@ -6,13 +7,16 @@ import ../story/script { Scene }
 import ./bookmarks
 import ./case_file
 
+const usual_font_size = 16.0
+
 pub var frame = Frame { width: 1280.0, height: 800.0, left: 440.0 }
 pub var prefers_stillness = false
 pub var is_returning = true
 var times_returned = 0
 
 // Each case has its own place, so one case is never drawn at the place that another had reached.
-// So does an address with no such case, under none, but only until the reader next arrives anywhere.
+// So does an address with no such case, under none, but only until the reader next arrives
+// anywhere.
 var places = Map<Seed?, F64>()
 
 pub live scrolled_to = @places.get(case_file.asked_for) else 0.0
@@ -46,8 +50,14 @@ task keep_place {
     await Window.wait_for(["scroll", "resize"])
 
     // A phone's toolbar resizes the window in mid-scroll, but leaves the report as it is.
-    measure(is_displaced: Window.size() != window and report_size() != report)
+    is_resized = Window.size() != window and report_size() != report
+    measure(is_displaced: is_resized or has_font_changed())
   }
+}
+
+// A browser sends no event when its font is changed, but the clock and its buttons change size.
+task notice_font {
+  await page.watch_rect("#tags", _ => if has_font_changed() { @times_returned += 1 })
 }
 
 // Back and Forward can lead to another address of the same case.
@@ -88,6 +98,15 @@ fn mark_place(seed: Seed, place: F64) {
 
 fn report_size() -> (F64, F64)? { page.rect("#report").map(box => (box.width, box.height)) }
 
+// A smaller font than the usual one is laid out as the usual one is.
+fn text_scale() -> F64 {
+  size = window.get_computed_style(document.document_element).get_property_value("font-size")
+  pixels = size.strip_suffix("px")?.to_float() else panic("a computed size is in pixels")
+  max(pixels / usual_font_size, 1.0)
+}
+
+fn has_font_changed() -> Bool { text_scale() != @frame.text_scale }
+
 // If the page has been displaced, it's put back. Otherwise it's the reader who has moved it.
 fn measure(is_displaced: Bool) {
   stage = page.rect("#stage") else return
@@ -102,17 +121,14 @@ fn measure(is_displaced: Bool) {
     height: stage.height,
     left: if is_beside { report.width } else { 0.0 },
     is_small: not is_beside and not is_below,
+    text_scale: text_scale(),
   }
 
   @prefers_stillness = Window.matches_media("(prefers-reduced-motion: reduce)")
 
   report_top = if is_below { stage.height } else { 0.0 }
   eye_level = (report_top + F64(Window.size().1)) / 2.0
-  if is_displaced {
-    return_to_place(report, eye_level)
-  } else {
-    move_to(position_at(eye_level))
-  }
+  if is_displaced { return_to_place(report, eye_level) } else { move_to(position_at(eye_level)) }
 }
 
 fn return_to_place(report: Rect, eye_level: F64) {

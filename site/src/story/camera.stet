@@ -4,11 +4,18 @@ import ../art/street_plan { house_middle, sill_of, street_length }
 import ../rules/places { House }
 
 // The stage's size in pixels. Captions cover it as far as `left`. In a wide window that `is_small`,
-// they take turns with it instead.
-pub data Frame { width: F64, height: F64, left: F64, is_small: Bool = false }
+// they take turns with it instead. `text_scale` is how many times as much room the page's words
+// take as they do with the usual font.
+pub data Frame { width: F64, height: F64, left: F64, is_small: Bool = false, text_scale: F64 = 1.0 }
 
 pub fn Frame.clear_width(self) -> F64 { @width - @left }
 pub fn Frame.middle(self) -> F64 { @left + @clear_width() / 2.0 }
+
+// The smaller frame in which the usual font would be laid out in the same way.
+pub fn Frame.at_usual_font(self) -> Frame {
+  scale = @text_scale
+  Frame { width: @width / scale, height: @height / scale, left: @left / scale, is_small: @is_small }
+}
 
 // `x` is the part of the street that's in the middle of the clear area, and `floor` is the y at
 // the foot of the stage. `pixel` is how much of the street one pixel covers.
@@ -30,7 +37,7 @@ pub fn close_up(frame: Frame, x: F64) -> Camera {
 
 // In a small window, a journey's card or a call's covers this much of the clear area.
 fn Frame.card_width(self) -> F64 {
-  if @is_small { min(@width * 0.6, 320.0) } else { 0.0 }
+  if @is_small { min(@width * 0.6, 320.0 * @text_scale) } else { 0.0 }
 }
 
 fn Camera.beside_card(self, frame: Frame) -> Camera {
