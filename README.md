@@ -3,11 +3,6 @@
 Three hundred neighbours broke their fast at one table, ate until they were full, and carried home
 more food than they had declared. This page is the official inquiry, in cut paper.
 
-**An open question for the owner:** should a card count the unrecorded dishes before the reveal? The
-ticket for the gifts says to count every dish that a kitchen made. But the secret cook's card would
-then name her from the first knock, with some 1,700 against her neighbours' 100 or less, and a call
-must keep her secret. So for now they count only from "Loose ends" on.
-
 - **Scroll** to walk along Quince Street as the sun sets, and then to see the evidence. Space, Page
   Down and Page Up bring every line of every caption into sight, in any window.
 - **Tap any dish,** on the table or in a chart, to follow its journey. "Follow a dish" lists all 51,
@@ -23,8 +18,9 @@ must keep her secret. So for now they count only from "Loose ends" on.
 - **Escape or "Back to the report"** gives the focus back to "Read your notebook", "Knock at a door"
   or "Follow a dish", if one of them began the call or journey, and leaves the report where it is.
   If several were used along the way, it's the first.
-- **Name the cook** when you're asked. Each of the three exhibits has a clue. Your answer lasts
-  until you close the tab, or open that case again from the end of a report.
+- **Name the cook** when you're asked. Each of the three exhibits has a clue. You may change your
+  answer, even after the reveal. It lasts until you close the tab, or open that case again from the
+  end of a report.
 - **Open another case** at the end, or put `?seed=42` in the address. Seeds run from 1 to 9999.
   An address with any other always opens at the title of case 1446, and says "There is no such
   case". That leaves case 1446's place, answer and notebook alone. Reading on past the title is
@@ -55,10 +51,10 @@ A call shows the house at 21:00, and its card has the household's account and it
   time, and leads to the doors that remain. It opens from a card or at the question, and lasts as
   your answer does.
 - **Until "Loose ends",** a call or the notebook points to the secret cook only by the sightings'
-  minutes and the kinds of food. So all twelve gifts and places go by the declared dishes alone.
-  From then on the unrecorded dishes count as hers, which puts her 1st, and can move others down.
-  The cards and the notebook then mark the alibis, a card says whose window the unrecorded parcels
-  came from, and a call on her shows the pots on her sill.
+  minutes and the kinds of food. So all twelve gifts and places go by the declared dishes alone,
+  though the card's words are the same. From then on the unrecorded dishes count as hers, which puts
+  her 1st, and can move others down. The cards and the notebook then mark the alibis, a card says
+  whose window the unrecorded parcels came from, and a call on her shows the pots on her sill.
 
 Where ribbons end together, their dishes are set apart, and each ribbon runs on from its last knot
 to its own dish. At 1280 by 800 or 390 by 800, none that's in full colour covers another. That
@@ -201,8 +197,21 @@ who saw whom, and doing what, and so are the gifts and places before the reveal.
 - On cases 8 and 9: the notebook survives a reload and Back, and is emptied by "Open the case".
 - On case 2718: the cook, the card, the clock and its buttons keep clear of each other in ten
   windows. In two, all of a card and of the full notebook can be read, and it's enough to name her.
+- On case 1446, in six windows: Space, Page Down and Page Up each show every line of all 22
+  captions. In 21 windows, a page keeps a whole line of the last in sight.
+- On case 1446: after each of twelve kinds of press, the keys that scroll move the card and not the
+  report. In three windows, the focus goes back to the button that began a call or a journey.
+- However an address with no such case is come to, it shows its title and its warning, and only
+  reading on moves case 1446's place. Opening it keeps that case's answer and notebook.
+- On case 1446, in twelve wide windows: each chart can be seen whole with its heading and key, and
+  captions and cards hold all that's in them. The gate tries that with a font of 16, and with 24 it
+  tries the question, the dates and a call's buttons. slow/every_font.sh tries it all from 17 to 24.
+  Changing the font while the page is open has only been tried by hand.
 
 **Not promised**
+
+Printing isn't promised. Nor is a legible line-up in a small, nearly square window, such as 480 by
+500, or the layout with a font over 16 in a tall window or in one under 640 by 330.
 
 The register gives each dish's kind from the start, so a keen reader can collect the clues early.
 The whole report is one page, so a search of it finds the answer. The gossip about each suspect is
@@ -222,7 +231,7 @@ In site/src:
 | rules | The simulated evening, its books, gifts, sightings and deduction, with most of the claims |
 | art | The paper shapes, as plain functions |
 | story | The scenes, the camera, how a dish moves, and the dossiers |
-| state | The case, the reader's place, answer and calls, and the dish that's being followed |
+| state | The case, the reader's place, answer and calls, the dish that's being followed, and where the focus returns |
 | stage, exhibits, report | The views of the street, the charts and the captions |
 
 ## Stet's parts
