@@ -79,8 +79,8 @@ test "whatever comes between, the button that began it gets the focus, and the r
   for ending in ["escape", "enter"] {
     for opener in openers {
       choose_from(tab, opener)
-      for _ in 0..rng.below(4) { wander(tab, rng.below(5)) }
       report = tab.bounding_box(css("#report"))
+      for _ in 0..rng.below(4) { wander(tab, rng.below(5)) }
       tab.press_in("Back to the report", ending)
       expect tab.count(css("aside")) == 0 and tab.is_focused(opener.0)
       expect tab.bounding_box(css("#report")) == report
