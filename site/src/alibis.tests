@@ -1,10 +1,13 @@
 // The second way to the cook, by what the households saw.
 import test_tabs { BrowserTab, css, wait }
-import ./reader { can_read_all, knock_at, numbers, open_case, read_to }
+import ./reader {
+  call_at_doors, knock_at, numbers, open_case, open_from_the_end, read_to, walk_the_doors,
+}
 import ./rules/clock { time_text }
 import ./rules/evening { Evening }
 import ./rules/kindnesses
 import ./rules/sightings { Sighting }
+import ./sight { can_read_all }
 import ./story/script { Scene }
 
 with test_tabs
@@ -28,7 +31,7 @@ test "each card has the pots' times and two sightings, which are marked only fro
   read_to(tab, scene)
   knock_at(tab, 1)
   var alibis = 0
-  for door in 1..=12 {
+  walk_the_doors(tab, door => {
     expect tab.has_text(
       css("#call"),
       "in her kitchen whenever an unrecorded dish was set on the table",
@@ -36,8 +39,7 @@ test "each card has the pots' times and two sightings, which are marked only fro
     expect tab.texts(css("#call .pot-times")) == [pots_of_1446]
     expect tab.texts(css(".sightings li")) == statement_of(Evening(1446), door, marked: marked)
     alibis += tab.count(css(".sightings .verdict"))
-    if door < 12 { tab.click(css("#call .after")) }
-  }
+  })
 
   expect alibis == if scene == :loose_ends { 11 } else { 0 }
 }
@@ -82,11 +84,6 @@ fn notebook_rows(tab: BrowserTab) -> List<List<Text>> {
   List.filled_by(cells.size / 4, row => cells[4 * row..4 * row + 4].map(cell => cell))
 }
 
-fn call_at_every_door(tab: BrowserTab) {
-  knock_at(tab, 1)
-  for _ in 2..=12 { tab.click(css("#call .after")) }
-}
-
 fn minute_of(time: Str) -> Int {
   (hours, minutes) =
     (time[..2].to_int() else panic("a time"), time[3..5].to_int() else panic("a time"))
@@ -106,7 +103,7 @@ test "after twelve calls the notebook leaves only Lalla Zohra, but marks nothing
   evening = Evening(1446)
   tab = open_case(1446)
   read_to(tab, :invitation)
-  call_at_every_door(tab)
+  call_at_doors(tab)
   tab.click("Back to the report")
   tab.click("Read your notebook")
   expect tab.texts(css(".notebook .pot-times, .remaining")) == [pots_of_1446, "No doors remain."]
@@ -172,9 +169,7 @@ test "each case has its own notebook, which lasts until that case is opened agai
   tab.back()
   expect read_notebook(tab) == two_doors
 
-  read_to(tab, :recommendations)
-  tab.type("Case number", "8")
-  tab.press("enter")
+  open_from_the_end(tab, 8)
   expect read_notebook(tab) == empty
 }
 
@@ -204,7 +199,7 @@ test "on a phone and in the smallest window, all of a card and of the full noteb
   tab = open_case(2718)
   read_to(tab, :invitation)
   tab.resize(window.0, window.1)
-  call_at_every_door(tab)
+  call_at_doors(tab)
   caption = tab.bounding_box(css("#scene-invitation"))
   expect can_read_all(tab, "#call-notes", "#call-notes :is(p, tr, h3, li)", window)
 

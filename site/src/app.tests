@@ -1,5 +1,5 @@
 import test_tabs { css, open_tab, role, wait }
-import ./reader { each_case, open_case, read_to }
+import ./reader { each_case, on_table, open_case, read_to }
 import ./rules/evening { Evening }
 import ./rules/menu { Course }
 import ./story/script { Scene }
@@ -99,7 +99,7 @@ test "on a phone, every chart fits above its caption, and a dish can be tapped" 
   tab.set_reduced_motion(true)
   tab.resize(360, 700)
   tab.visit("/?seed=7")
-  tab.tap(css("#tableware [data-dish='1']"))
+  tab.tap(css(on_table(1)))
   tab.tap("Back to the report")
 
   stage = tab.bounding_box(css("#stage"))
@@ -116,7 +116,7 @@ test "on a phone, every chart fits above its caption, and a dish can be tapped" 
 test "on a phone that's on its side, the clock doesn't cover a journey's title" {
   tab = open_case(7)
   tab.resize(667, 320)
-  tab.click(css("#tableware [data-dish='1']"))
+  tab.click(css(on_table(1)))
   tab.click(css("#stop-0 button"))
   expect not tab.bounding_box(css("#clock")).overlaps(tab.bounding_box(css("#journey h2")))
 }

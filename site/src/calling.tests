@@ -1,7 +1,8 @@
 // Calling at a door, and the household's account.
 import test_tabs { BrowserTab, css, wait }
 import ./reader {
-  front_door, numbers, open_case, open_window, read_to, stamped_doors, tab_to, under_chart,
+  follow, front_door, is_following, knock_at, numbers, on_table, open_case, open_window, press_at,
+  read_to, stamped_doors, tab_to, time_shown, under_chart, walk_the_doors,
 }
 import ./rules/clock { time_text }
 import ./rules/evening { Evening }
@@ -11,18 +12,14 @@ import ./story/script { Scene }
 with test_tabs
 
 fn is_calling_at(tab: BrowserTab, door: Int) -> Bool {
-  numbers(tab, "#call h2") == [door]
-    and open_window(tab) == door
-    and tab.texts(css("#clock b")) == ["21:00"]
+  numbers(tab, "#call h2") == [door] and open_window(tab) == door and time_shown(tab) == "21:00"
 }
 
 test "doors don't answer until the discrepancy, and then the call is at 21:00" {
   tab = open_case(1446, is_still: each(true, false))
   read_to(tab, :supper)
   (x, y) = reader.middle(tab.bounding_box(front_door(9)))
-  tab.point_at(css("#stage"), x, y)
-  tab.pointer_down()
-  tab.pointer_up()
+  press_at(tab, css("#stage"), x, y)
   expect tab.count(css("#call, .cook")) == 0 and not tab.is_visible("Knock at a door")
 
   // With motion on, the clock hasn't reached 21:00 this early in the scene.
@@ -87,10 +84,11 @@ test "a card leads next door as far as the street goes, and each has its own hou
   read_to(tab, :elimination)
   stamped = stamped_doors(tab)
   tab.click(under_chart(1))
-  for house, household in evening.households {
-    expect is_calling_at(tab, house + 1) and stamped_doors(tab) == stamped
+  walk_the_doors(tab, door => {
+    (house, household) = (door - 1, evening.households[door - 1])
+    expect is_calling_at(tab, door) and stamped_doors(tab) == stamped
     expect numbers(tab, "#call :is(.before, .after)")
-      == [house, house + 2].filter(door => 1 <= door <= 12)
+      == [door - 1, door + 1].filter(next => 1 <= next <= 12)
     expect numbers(tab, "#call .size") == [household.people]
     expect numbers(tab, "#call tbody tr > *") == Course.all.flat_map(course => [
       household.brings.of_course(course),
@@ -101,8 +99,7 @@ test "a card leads next door as far as the street goes, and each has its own hou
         .sum(parcel => if parcel.house == house { parcel.amount } else { 0 }),
     ])
     expect tab.texts(css(".parcels li")) == parcel_lines(evening, house)
-    if house < 11 { tab.click(css("#call .after")) }
-  }
+  })
 
   tab.click(css("#call .before"))
   expect is_calling_at(tab, 11)
@@ -169,10 +166,9 @@ test "a dish keeps its own tap during a call, and a door takes one during a jour
   tab = open_case(1446)
   read_to(tab, :dates_counted)
   tab.click(under_chart(5))
-  tab.click(css("#tableware [data-dish='{index}']"))
+  tab.click(css(on_table(index)))
   expect tab.count(css("#call, .cook")) == 0
-  expect tab.texts(css("#journey time"))
-    == evening.dishes[index].stops.map(stop => time_text(stop.minute))
+  expect is_following(tab, evening.dishes[index])
 
   tab.click(front_door(5))
   expect tab.count(css("#journey")) == 0 and is_calling_at(tab, 5)
@@ -217,11 +213,11 @@ test "any door can be called at by keyboard alone, and the arrow keys then stay 
 test "Escape closes the list of doors and not the call, and a door can be picked during one" {
   tab = open_case(1446)
   read_to(tab, :bread)
-  reader.knock_at(tab, 12)
+  knock_at(tab, 12)
   tab.click("Knock at a door")
   tab.press("escape")
   expect tab.count(css(".doors")) == 0 and is_calling_at(tab, 12)
-  reader.knock_at(tab, 4)
+  knock_at(tab, 4)
   expect is_calling_at(tab, 4) and tab.is_focused(css("#call-notes"))
 }
 
@@ -229,7 +225,7 @@ test "a parcel leads to its dish's journey, and what that sent home leads to ano
   set_time_limit(2m)
   tab = open_case(1446)
   read_to(tab, :discrepancy)
-  reader.knock_at(tab, 1)
+  knock_at(tab, 1)
   tab_to(tab, "66 helpings (Mint) from the unrecorded pot of 19:32")
   tab.press("enter")
   expect tab.count(css("#call")) == 0 and tab.is_focused(css("#journey"))
@@ -248,8 +244,7 @@ test "what a journey sent home reads the same before doors answer, but leads now
   var fates = List<List<Text>>()
   for scene in [Scene.supper, :discrepancy] {
     read_to(tab, scene)
-    tab.click("Follow a dish")
-    tab.click("Ayeeyo Hodan’s sambuus")
+    follow(tab, "Ayeeyo Hodan’s sambuus")
     fates.push(tab.texts(css(".fate")))
     expect (tab.count(css(".fate button")) > 0) == (scene == :discrepancy)
   }

@@ -1,17 +1,11 @@
 // A key that's meant for a card never moves the report, or gives the cook away.
 import test_tabs { BrowserTab, css, wait }
-import ./reader { follow, knock_at, open_case, read_to, stamped_doors }
+import ./reader { follow, knock_at, open_case, press_at, read_to, stamped_doors }
+import ./sight { shows }
 
 with test_tabs
 
 const dates = "Ayeeyo Hodan’s plate of dates"
-
-fn shows(tab: BrowserTab, list: Str, part: Str) -> Bool {
-  (frame, box) = (tab.bounding_box(css(list)), tab.bounding_box(css(part)))
-
-  // A list scrolls by whole pixels.
-  frame.y - 1.0 < box.y and box.y + box.height < frame.y + frame.height + 1.0
-}
 
 test "after going next door, End and the other keys scroll the card" {
   tab = open_case(1446)
@@ -78,11 +72,7 @@ fn open_card(tab: BrowserTab, last: LastPress) {
     :next_door => tab.click(css("#call .before"))
     :last_door => tab.click(css("#call .after"))
     :heading => tab.click(css("#call h2"))
-    :street => {
-      tab.point_at(css("#stage"), 780.0, 60.0)
-      tab.pointer_down()
-      tab.pointer_up()
-    }
+    :street => press_at(tab, css("#stage"), 780.0, 60.0)
     :closed_notebook | :closed_register => {
       tab.click(if last == :closed_notebook { "Notebook" } else { "Follow a dish" })
       tab.press("escape")

@@ -1,5 +1,5 @@
 import test_tabs { css, wait }
-import ./reader { each_case, house_behind, numbers, open_case, read_to }
+import ./reader { each_case, house_behind, is_following, numbers, open_case, read_to }
 import ./rules/clock { time_text }
 import ./rules/evening { Evening }
 import ./rules/menu { Course, Food }
@@ -74,7 +74,7 @@ test "tapping part of a bar that went home follows the dish that it was packed f
 
   for i, plate in plates {
     tab.click(css(".home[data-house='{house}'] .dish:nth-child({i + 1}) .item:first-of-type"))
-    expect tab.texts(css("#journey time")) == plate.stops.map(stop => time_text(stop.minute))
+    expect is_following(tab, plate)
     tab.press("escape")
   }
 }

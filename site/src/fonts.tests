@@ -1,8 +1,8 @@
 // The page has to suit any of the browser's fonts from 16 to 24. A test can't choose the font, so
 // test/large_font.sh runs these again in a browser that has another.
 import random
-import test_tabs { BoundingBox, BrowserTab, css, wait }
-import ./reader { knock_at, numbers, open_case, read_to }
+import test_tabs { BoundingBox, BrowserTab, css }
+import ./reader { follow, knock_at, numbers, open_case, read_to, resize }
 import ./sight { is_in_the_clear, is_within, scroll_until, shows_whole_chart }
 import ./story/script { Scene }
 
@@ -20,11 +20,6 @@ fn open_at(window: (Int, Int)) -> BrowserTab {
   picture = tab.bounding_boxes(css("#scene-bread .specimen svg"))[0]
   expect (picture.width - 1.4 * 0.95 * F64(font_size)).abs() < 0.1
   tab
-}
-
-fn resize(tab: BrowserTab, window: (Int, Int)) {
-  tab.resize(window.0, window.1)
-  wait(50ms)
 }
 
 fn encloses(outer: BoundingBox, inner: BoundingBox) -> Bool {
@@ -109,7 +104,7 @@ test "in any wide window, a card keeps its buttons and four lines of its list, c
   tab = open_at((1280, 800))
   knock_at(tab, 11)
   if each(false, true) {
-    reader.follow(tab, "Ayeeyo Hodan’s basket of bread")
+    follow(tab, "Ayeeyo Hodan’s basket of bread")
     tab.click(css("#stop-0 button"))
   }
 

@@ -1,6 +1,7 @@
 // What a card says that its kitchen gave.
 import test_tabs { BrowserTab, css }
-import ./reader { can_read_all, knock_at, open_case, read_to }
+import ./reader { knock_at, open_case, read_to, walk_the_doors }
+import ./sight { can_read_all }
 
 with test_tabs
 
@@ -16,12 +17,9 @@ fn gift_at(tab: BrowserTab, door: Int) -> Text {
 
 // Reads the sentences on all twelve cards, in the order of the doors.
 fn every_gift(tab: BrowserTab) -> List<Text> {
-  var found: List<Text> = [gift_at(tab, 1)]
-  for _ in 2..=12 {
-    tab.click(css("#call .after"))
-    found.extend(tab.texts(css(".gift")))
-  }
-
+  var found = List<Text>()
+  knock_at(tab, 1)
+  walk_the_doors(tab, _ => found.extend(tab.texts(css(".gift"))))
   found
 }
 

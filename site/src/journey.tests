@@ -1,24 +1,23 @@
-import test_tabs { BrowserTab, becomes_true, css, wait }
-import ./reader { each_case, open_case, read_to }
+import test_tabs { becomes_true, css, wait }
+import ./reader {
+  each_case, follow, is_following, on_table, open_case, read_to, register_row, time_shown,
+}
 import ./rules/clock { time_text }
 import ./rules/evening { Evening }
+import ./sight { shows }
 
 with test_tabs
 
 // The first three dishes are No. 1's, which are in the opening picture.
-fn on_table(index: Int) -> Text { css("#tableware [data-dish='{index}']") }
-
-fn time_shown(tab: BrowserTab) -> Text { tab.texts(css("#clock b"))[0] }
-
 test "tapping a dish lists each of its stops, and accounts for all of it" {
   index = each(0, 1, 2)
   dish = Evening(7).dishes[index]
   tab = open_case(7)
-  tab.click(on_table(index))
+  tab.click(css(on_table(index)))
 
   expect tab.has_text(css("#journey h2"), Evening(7).households[0].family.cook)
   expect reader.numbers(tab, "#journey .origin") == [dish.amount, 1]
-  expect tab.texts(css("#journey time")) == dish.stops.map(stop => time_text(stop.minute))
+  expect is_following(tab, dish)
   expect reader.numbers(tab, "#journey li b") == dish.stops.map(stop => stop.place.house + 1)
 
   eaten = reader.numbers(tab, "#journey li span").sum()
@@ -31,12 +30,12 @@ test "tapping a dish lists each of its stops, and accounts for all of it" {
 test "choosing a stop shows the dish at that time, in front of that house" {
   stop = Evening(7).dishes[1].stops[3]
   tab = open_case(7)
-  tab.click(on_table(1))
+  tab.click(css(on_table(1)))
   tab.click(css("#stop-3 button"))
 
   expect time_shown(tab) == time_text(stop.minute)
   expect tab.attribute(css("#stop-3 button"), "aria-current") == "step"
-  expect reader.house_behind(tab, tab.bounding_box(on_table(1))) == stop.place.house
+  expect reader.house_behind(tab, tab.bounding_box(css(on_table(1)))) == stop.place.house
 }
 
 test "the register, each stop of a journey and the clock all give what had been eaten" {
@@ -52,7 +51,7 @@ test "the register, each stop of a journey and the clock all give what had been 
       dish.parcels.sum(parcel => parcel.amount),
     ])
 
-  tab.click(css(".register tbody tr:first-child button"))
+  tab.click(register_row(1))
   for index, stop in evening.dishes[0].stops {
     tab.click(css("#stop-{index} button"))
     so_far = servings.filter(serving => serving.minute <= stop.minute)
@@ -65,7 +64,7 @@ test "a journey plays by itself, can be paused, and starts again once it's over"
   set_time_limit(2m)
   tab = open_case(7, is_still: false)
   tab.set_frame_rate(10)
-  tab.click(on_table(1))
+  tab.click(css(on_table(1)))
   wait(4s)
   tab.click("Pause")
   paused_at = time_shown(tab)
@@ -81,7 +80,7 @@ test "a journey plays by itself, can be paused, and starts again once it's over"
 
 test "the button, Escape and scrolling each bring the report back" {
   tab = open_case(7)
-  tab.click(on_table(0))
+  tab.click(css(on_table(0)))
   expect tab.count(css("#journey")) == 1 and not tab.is_visible(css("h1"))
 
   match each(0, 1, 2) {
@@ -123,8 +122,7 @@ test "a journey that's swapped for another and cut short keeps the reader's plac
 
   tab.click(css(".declared[data-house='4'] .dish"))
   wait(4s)
-  tab.click("Follow a dish")
-  tab.click("Alhaja Bisi’s jollof rice")
+  follow(tab, "Alhaja Bisi’s jollof rice")
   expect time_shown(tab) < "18:00" and tab.count(css("#exhibit")) == 0
 
   tab.click("Back to the report")
@@ -138,27 +136,19 @@ test "going back to another evening ends a journey that's playing" {
   tab = open_case(7, is_still: false)
   tab.click("Open the case")
   wait(100ms)
-  tab.click(on_table(0))
+  tab.click(css(on_table(0)))
   expect tab.is_visible("Pause")
   tab.back()
   wait(100ms)
   expect tab.count(css("#journey")) == 0
 }
 
-fn shows_its_stop(tab: BrowserTab) -> Bool {
-  (list, stop) = (tab.bounding_box(css(".custody")), tab.bounding_box(css("[aria-current]")))
-
-  // A list scrolls by whole pixels.
-  list.y - 1.0 < stop.y and stop.y + stop.height < list.y + list.height + 1.0
-}
-
 test "with less motion, a journey's last stop is in sight in a short window" {
   tab = open_case(1446)
   tab.resize(800, 380)
-  tab.click("Follow a dish")
-  tab.click("Nana Emina’s burek")
+  follow(tab, "Nana Emina’s burek")
   expect tab.texts(css("[aria-current] :is(time, b)")) == ["20:45", "No. 12"]
-  expect time_shown(tab) == "20:45" and shows_its_stop(tab)
+  expect time_shown(tab) == "20:45" and shows(tab, ".custody", "[aria-current]")
 }
 
 test "the pictured stop is in sight whenever a journey opens, even the one that's already open" {
@@ -167,12 +157,11 @@ test "the pictured stop is in sight whenever a journey opens, even the one that'
   tab = open_case(7, is_still: each(true, false))
   tab.resize(width, height)
   for row in [2, 40, 40] {
-    tab.click("Follow a dish")
-    tab.click(css(".register tbody tr:nth-child({row}) button"))
-    expect shows_its_stop(tab)
+    follow(tab, register_row(row))
+    expect shows(tab, ".custody", "[aria-current]")
 
     away = if tab.count(css("#stop-0 [aria-current]")) == 1 { 900.0 } else { -900.0 }
     tab.scroll_by(css(".custody"), 0.0, away)
-    expect not shows_its_stop(tab)
+    expect not shows(tab, ".custody", "[aria-current]")
   }
 }

@@ -1,6 +1,6 @@
 import random
 import test_tabs { BrowserTab, css, wait }
-import ./reader { house_behind, numbers, open_case, read_to, stamped_doors }
+import ./reader { follow, house_behind, numbers, open_case, read_to, register_row, stamped_doors }
 import ./rules/evening { Evening }
 import ./rules/menu { Food }
 import ./story/script { Scene }
@@ -103,8 +103,7 @@ test "the ribbons converge on the only house without a stamp, and she says it wa
   expect house_behind(tab, tab.bounding_box(css(".cook"))) == house
   expect tab.texts(css(".speech")) == ["It was nothing, really."]
 
-  tab.click("Follow a dish")
-  tab.click(css(".register tbody tr:nth-child(40) button"))
+  follow(tab, register_row(40))
   expect tab.has_text(css("#journey .origin"), "from {cook}’s window")
 }
 

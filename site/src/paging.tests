@@ -1,7 +1,7 @@
 // Someone who reads a page at a time must be shown every clue before the question.
 import random
 import test_tabs { BrowserTab, css, wait }
-import ./reader { open_case }
+import ./reader { open_case, resize }
 
 with test_tabs
 
@@ -43,8 +43,7 @@ test "paging from one end to the other brings every line of all 22 captions whol
   window = each((960, 1000), (768, 1024), (1080, 1800), (390, 800), (1280, 800), (400, 240))
   key = each("space", "pagedown", "pageup")
   tab = open_case(1446)
-  tab.resize(window.0, window.1)
-  wait(50ms)
+  resize(tab, window)
   (captions, top) = (tab.bounding_boxes(css(".caption")), top_of_the_page(tab, window))
   expect captions.size == 22
 
@@ -71,8 +70,7 @@ test "in any window, a page moves the report on, and keeps a whole line of the l
   drawn = List.filled_by(16, _ => (rng.between(400, 2000), rng.between(240, 2000)))
   tab = open_case(1446)
   for window in [(400, 240), (400, 612), (320, 568), (480, 500), (568, 300)] + drawn {
-    tab.resize(window.0, window.1)
-    wait(50ms)
+    resize(tab, window)
     expect turn_page(tab, "home") == 0.0
     room = F64(window.1) - top_of_the_page(tab, window)
     for (forward, back) in [("space", "shift+space"), ("pagedown", "pageup")] {

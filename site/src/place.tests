@@ -2,7 +2,10 @@
 import random
 import sim { always }
 import test_tabs { BrowserTab, css, role, wait }
-import ./reader { open_case, read_to }
+import ./reader {
+  covered_by_street, eye_level_in, open_case, open_from_the_end, read_to, resize,
+  settles_at_the_title,
+}
 import ./story/script { Scene }
 
 with test_tabs
@@ -21,15 +24,6 @@ const windows: List<(Int, Int)> = [
   (1280, 800),
 ]
 
-// Returns the height in the window at which captions are then read.
-fn resize(tab: BrowserTab, window: (Int, Int)) -> F64 {
-  (width, height) = window
-  tab.resize(width, height)
-  wait(50ms)
-  covered = if height >= width { tab.bounding_box(css("#stage")).height } else { 0.0 }
-  (covered + F64(height)) / 2.0
-}
-
 fn is_reading(tab: BrowserTab, scene: Scene, eye_level: F64) -> Bool {
   (reader.middle(tab.bounding_box(css("#scene-{scene.name}"))).1 - eye_level).abs() < 10.0
 }
@@ -39,7 +33,10 @@ test "a caption stays at eye level, whatever shape the window takes" {
   tab = open_case(7)
   for scene in [Scene.terms, :sunset, :pots, :invitation, :elimination, :accounts] {
     read_to(tab, scene)
-    for window in windows { expect is_reading(tab, scene, resize(tab, window)) }
+    for window in windows {
+      resize(tab, window)
+      expect is_reading(tab, scene, eye_level_in(tab, window))
+    }
   }
 }
 
@@ -51,7 +48,8 @@ test "Back and Forward return to the same caption, even if the window has change
   read_to(tab, :invitation)
   for window in windows {
     tab.back()
-    eye_level = resize(tab, window)
+    resize(tab, window)
+    eye_level = eye_level_in(tab, window)
     expect is_reading(tab, :recommendations, eye_level)
     tab.forward()
     wait(50ms)
@@ -114,7 +112,9 @@ test "however a case is come back to, it's at the scene where it was left" {
   var history: List<Int> = [7], at = 0, left_at = Map<Int, Scene>()
   tab = open_case(7)
   for _ in 0..14 {
-    eye_level = resize(tab, windows[rng.below(windows.size)])
+    window = windows[rng.below(windows.size)]
+    resize(tab, window)
+    eye_level = eye_level_in(tab, window)
     scene = Scene.all[rng.between(1, Scene.all.size - 2)]
     read_to(tab, scene, eye_level: eye_level)
     left_at[history[at]] = scene
@@ -133,7 +133,7 @@ test "however a case is come back to, it's at the scene where it was left" {
         if move == :visit {
           tab.visit("/?seed={seed}")
         } else {
-          open_from_the_end(tab, seed, eye_level)
+          open_from_the_end(tab, seed, eye_level: eye_level)
           left_at[history[at]] = :recommendations
           left_at[seed] = :title
         }
@@ -154,16 +154,10 @@ fn scene_in_sight(tab: BrowserTab, eye_level: F64) -> Scene {
   Scene.all[tab.bounding_boxes(css("section")).count(box => box.y + box.height <= eye_level)]
 }
 
-fn open_from_the_end(tab: BrowserTab, seed: Int, eye_level: F64) {
-  read_to(tab, :recommendations, eye_level: eye_level)
-  tab.type("Case number", "{seed}")
-  tab.press("enter")
-}
-
 test "Back to the end of the same case stays where the reader has got to since" {
   tab = open_case(7)
   tab.visit("/")
-  open_from_the_end(tab, 1446, 400.0)
+  open_from_the_end(tab, 1446)
   read_to(tab, :pots)
   tab.back()
   wait(100ms)
@@ -176,15 +170,13 @@ test "a case whose latest place couldn't be saved starts at its title after a re
   tab.set_storage_full(true)
   read_to(tab, :pots)
   tab.reload()
-  wait(100ms)
-  expect tab.bounding_box(css("#report")).y == 0.0 and tab.has_text(css("#clock"), "17:30")
+  expect settles_at_the_title(tab)
 }
 
 test "a new tab starts at the title" {
   read_to(open_case(7), :invitation)
   tab = open_case(7)
-  wait(100ms)
-  expect tab.bounding_box(css("#report")).y == 0.0 and tab.has_text(css("#clock"), "17:30")
+  expect settles_at_the_title(tab)
 }
 
 test "a swipe beside the register doesn't move the report behind it" {
@@ -203,7 +195,7 @@ test "a swipe beside the register doesn't move the report behind it" {
 }
 
 fn shows_no_such_case(tab: BrowserTab, window: (Int, Int)) -> Bool {
-  top = if window.1 >= window.0 { tab.bounding_box(css("#stage")).height } else { 0.0 }
+  top = covered_by_street(tab, window)
   tab.has_text(role(:alert), "There is no such case")
     and tab.bounding_boxes(css("h1, #report [role=alert]"))
       .all(box => top <= box.y and box.y + box.height <= F64(window.1))
@@ -244,10 +236,11 @@ test "however such an address is come to, it shows its warning, and only reading
   tab = open_case(0)
 
   // The first two share a page, and the third loads its own.
-  open_from_the_end(tab, 1446, 400.0)
+  open_from_the_end(tab, 1446)
   tab.visit("/?seed=abc")
   for window in windows + [(400, 240), (568, 300), (320, 568)] {
-    eye_level = resize(tab, window)
+    resize(tab, window)
+    eye_level = eye_level_in(tab, window)
     if rng.below(3) > 0 {
       left_at = Scene.all[rng.between(1, Scene.all.size - 2)]
       read_to(tab, left_at, eye_level: eye_level)
@@ -277,7 +270,7 @@ test "the title and the warning are both in sight in any window" {
   tab = open_case(10000)
   for window in windows
       + [(400, 240), (568, 300), (1200, 240), (1920, 330), (320, 568), (480, 500)] {
-    _ = resize(tab, window)
+    resize(tab, window)
     tab.reload()
     wait(100ms)
     expect shows_no_such_case(tab, window)

@@ -1,15 +1,12 @@
 // A dish on the table, or in a journey, is drawn by what's left in it.
 import test_tabs { BrowserTab, css, wait }
 import ./art/food
-import ./reader { open_case, read_to }
-import ./rules/clock { time_text }
+import ./reader { follow, is_following, on_table, open_case, press_at, read_to, time_shown }
 import ./rules/dishes { Dish }
 import ./rules/evening { Evening }
 import ./rules/fullness { Fullness }
 
 with test_tabs
-
-fn on_table(index: Int) -> Text { "#tableware [data-dish='{index}']" }
 
 // The outline of each piece of paper in a dish, including its shadows.
 fn outlines(tab: BrowserTab, dish: Str) -> List<Text> {
@@ -26,11 +23,6 @@ fn is_drawn(tab: BrowserTab, selector: Str, dish: Dish, level: Fullness) -> Bool
 
 fn count_on_table(tab: BrowserTab, level: Fullness) -> Int {
   tab.count(css("#tableware [data-fullness={level.name}]"))
-}
-
-fn follow(tab: BrowserTab, title: Str) {
-  tab.click("Follow a dish")
-  tab.click(title)
 }
 
 test "the burek isn't still heaped when one helping is left, or when that has been packed" {
@@ -104,7 +96,7 @@ test "the dishes are all emptied at the moment that the tubs appear, and none is
   for _ in 0..8 {
     tab.scroll_by(css("#clock"), 0.0, 4.0)
     wait(100ms)
-    time = tab.texts(css("#clock b"))[0]
+    time = time_shown(tab)
     expect (count_on_table(tab, :empty), tab.count(css(".tubs")))
       == if time < "20:52" { (0, 0) } else { (51, 12) }
     times.push(time)
@@ -122,11 +114,8 @@ test "an empty dish takes a tap where its food was, and can be followed" {
   for index, box in tab.bounding_boxes(css("#tableware .dish")) {
     if box.x < 430.0 or box.x + box.width > 1280.0 { continue }
     expect is_drawn(tab, on_table(index), served[index], :empty)
-    tab.point_at(css(on_table(index)), box.width / 2.0, box.height / 2.0)
-    tab.pointer_down()
-    tab.pointer_up()
-    expect tab.texts(css("#journey time"))
-      == served[index].stops.map(stop => time_text(stop.minute))
+    press_at(tab, css(on_table(index)), box.width / 2.0, box.height / 2.0)
+    expect is_following(tab, served[index])
     tab.press("escape")
     tapped += 1
   }

@@ -2,7 +2,10 @@
 // times.
 import sim { always }
 import test_tabs { BoundingBox, BrowserTab, css, wait }
-import ./reader { numbers, open_case, read_to }
+import ./reader {
+  knock_at, numbers, open_case, open_from_the_end, read_to, register_row, settles_at_the_title,
+  walk_the_doors,
+}
 import ./rules/evening { Evening }
 import ./rules/households { Household }
 import ./rules/inquiry
@@ -81,7 +84,8 @@ test "one Tab too many at the question doesn't show the answer" {
 
 test "opening the same case again doesn't leave the keyboard at the end of it" {
   tab = open_case(7)
-  open_by_keyboard(tab, 7)
+  open_from_the_end(tab, 7)
+  expect settles_at_the_title(tab)
   tab.press("space")
   wait(100ms)
   expect tab.count(any_giveaway(7)) == 0
@@ -91,7 +95,8 @@ test "no stop on the keyboard's way round the page shows the answer, in either d
   set_time_limit(5m)
   (seed, key) = (each(7, 8), each("tab", "shift+tab"))
   tab = open_case(7)
-  open_by_keyboard(tab, seed)
+  open_from_the_end(tab, seed)
+  expect settles_at_the_title(tab)
   var has_reached_the_notes = false
   for _ in 0..20 {
     tab.press(key)
@@ -111,14 +116,6 @@ test "once the answer is known, Tab leads on to the next case" {
     tab.press("tab")
     expect tab.is_focused(control)
   }
-}
-
-fn open_by_keyboard(tab: BrowserTab, seed: Int) {
-  read_to(tab, :recommendations)
-  tab.type("Case number", "{seed}")
-  tab.press("enter")
-  wait(100ms)
-  expect tab.has_text(css("#clock"), "17:30")
 }
 
 test "until the reader has had a turn, she's named just as often as the seven other suspects" {
@@ -156,7 +153,7 @@ test "just before the reveal, neither the register nor any unrecorded dish leads
     tab.click("Follow a dish")
     expect is_even_handed(tab.texts(css(".register"))[0], evening.households)
 
-    tab.click(css(".register tbody tr:nth-child({index + 1}) button"))
+    tab.click(register_row(index + 1))
     expect tab.texts(css("#journey :is(h2, .origin)")) == [
       "An unrecorded {dish.recipe.label}",
       "{dish.amount} {dish.food.course.many} ({dish.food.label}), handed in by a child who did not stay.",
@@ -194,20 +191,19 @@ test "just before the reveal, a call at her door draws what a call at any other 
   evening = Evening(7)
   tab = open_case(7)
   read_to(tab, :elimination)
-  reader.knock_at(tab, 1)
+  knock_at(tab, 1)
   pieces = tab.count(css("#tableware *"))
-  for house, household in evening.households {
+  walk_the_doors(tab, door => {
     expect tab.count(css("#tableware *")) == pieces and tab.count(css(".open")) == 2
-    expect tab.texts(css(".speech")) == [dossier(household.family).statement]
+    expect tab.texts(css(".speech")) == [dossier(evening.households[door - 1].family).statement]
     expect not tab.has_text(css("#call"), "window") and not tab.has_text(css("#call"), "Alibi")
-    if house < 11 { tab.click(css("#call .after")) }
-  }
+  })
 }
 
 test "a nudge into the reveal ends a call, and doesn't give the answer on its card" {
   tab = open_case(7, is_still: false)
   read_to(tab, :elimination, eye_level: 20.0)
-  reader.knock_at(tab, Evening(7).culprit.house + 1)
+  knock_at(tab, Evening(7).culprit.house + 1)
   gift = tab.texts(css(".gift"))
   expect gift.size == 1
   always(

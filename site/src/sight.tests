@@ -1,4 +1,4 @@
-// What the tests of small windows and large fonts share.
+// Whether something can be seen: in the window, clear of what might cover it, or in a list.
 import test_tabs { BoundingBox, BrowserTab, css, wait }
 import ./story/script { Scene }
 
@@ -10,6 +10,34 @@ pub fn is_in_the_clear(tab: BrowserTab, selector: Str, clear_of: Str) -> Bool {
 
 pub fn is_within(box: BoundingBox, window: BoundingBox) -> Bool {
   0.0 <= box.x <= window.width - box.width and 0.0 <= box.y <= window.height - box.height
+}
+
+// A list scrolls by whole pixels.
+fn is_scrolled_into(line: BoundingBox, list: BoundingBox) -> Bool {
+  list.y - 1.0 < line.y and line.y + line.height < list.y + list.height + 1.0
+}
+
+pub fn shows(tab: BrowserTab, list: Str, line: Str) -> Bool {
+  is_scrolled_into(tab.bounding_box(css(line)), tab.bounding_box(css(list)))
+}
+
+// Scrolls a list to its end, and checks that its lines were wholly in sight on the way.
+pub fn can_read_all(tab: BrowserTab, list: Str, lines: Str, window: (Int, Int)) -> Bool {
+  frame = tab.bounding_box(css(list))
+  expect frame.y >= 0.0 and frame.y + frame.height <= F64(window.1)
+  expect frame.x >= 0.0 and frame.x + frame.width <= F64(window.0)
+  expect not tab.overflows_horizontally(css("{list}, {list} div"))
+  for i in 0..tab.count(css(lines)) {
+    var line = tab.bounding_boxes(css(lines))[i]
+    if line.y + line.height > frame.y + frame.height {
+      tab.scroll_by(css(list), 0.0, (line.y - frame.y).floor())
+      line = tab.bounding_boxes(css(lines))[i]
+    }
+
+    if not is_scrolled_into(line, frame) { return false }
+  }
+
+  true
 }
 
 pub fn shows_whole_chart(tab: BrowserTab) -> Bool {

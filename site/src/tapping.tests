@@ -1,16 +1,10 @@
 // A tap follows the dish that can be seen under it.
 import test_tabs { BrowserTab, css }
-import ./reader { open_case, read_to }
-import ./rules/clock { time_text }
-import ./rules/dishes { Dish }
+import ./reader { is_following, on_table, open_case, read_to }
 import ./rules/evening { Evening }
 import ./story/script { Scene }
 
 with test_tabs
-
-fn is_following(tab: BrowserTab, dish: Dish) -> Bool {
-  tab.texts(css("#journey time")) == dish.stops.map(stop => time_text(stop.minute))
-}
 
 test "the last date from a plate can be tapped, though it shares a row of its bar" {
   tab = open_case(1446)
@@ -108,7 +102,7 @@ test "every dish on a crowded table can be tapped" {
   tab = open_case(1119)
   read_to(tab, :accounts)
   for index in 0..51 {
-    dish = "#tableware [data-dish='{index}']"
+    dish = on_table(index)
     tab.hover(css(dish))
     expect tab.count(css("{dish}:hover")) == 1
   }

@@ -1,6 +1,6 @@
 // Someone who zooms in has a small, wide window, and must still be able to solve the case.
-import test_tabs { BoundingBox, BrowserTab, css, wait }
-import ./reader { numbers, open_case }
+import test_tabs { BoundingBox, BrowserTab, css }
+import ./reader { follow, knock_at, numbers, open_case, read_to, register_row, resize }
 import ./sight { is_in_the_clear, is_within, scroll_until, shows_whole_chart }
 import ./story/script { Scene }
 
@@ -74,8 +74,7 @@ test "in any wide window, each caption can be scrolled clear of the clock, and f
 test "in any wide window, a journey shows its dish, its stop and its buttons" {
   set_time_limit(2m)
   tab = open_in_each_window()
-  tab.click("Follow a dish")
-  tab.click("Ayeeyo Hodan’s basket of bread")
+  follow(tab, "Ayeeyo Hodan’s basket of bread")
   expect is_in_the_clear(tab, ".followed", "#journey, #tags")
   expect is_in_the_clear(tab, "#journey > *", "#tags")
   expect is_in_the_clear(tab, "[aria-current]", "#journey :is(h2, .row)")
@@ -86,11 +85,10 @@ test "in any window, the clock and its two buttons keep clear of each other, the
   set_time_limit(5m)
   is_calling = each(true, false)
   tab = open_case(2718)
-  reader.read_to(tab, :pots)
-  reader.knock_at(tab, 12)
+  read_to(tab, :pots)
+  knock_at(tab, 12)
   if not is_calling {
-    tab.click("Follow a dish")
-    tab.click(css(".register tbody tr:first-child button"))
+    follow(tab, register_row(1))
     tab.click(css("#stop-0 button"))
   }
 
@@ -98,8 +96,7 @@ test "in any window, the clock and its two buttons keep clear of each other, the
     (320, 568), (390, 800), (400, 240), (401, 400), (567, 560), (1200, 240), (568, 300), (568, 560),
     (810, 600), (1280, 800),
   ] {
-    tab.resize(width, height)
-    wait(50ms)
+    resize(tab, (width, height))
     window = BoundingBox { x: 0.0, y: 0.0, width: F64(width), height: F64(height) }
     parts = tab.bounding_boxes(css("#tags > *, aside > *"))
     expect tab.count(css("#tags > *")) == 3 and not tab.overflows_horizontally(css("#tags > *"))
