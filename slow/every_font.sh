@@ -5,5 +5,5 @@ set -eu
 [ $# -gt 0 ] || set -- 17 18 19 20 21 22 23 24
 for size; do
   echo "A font of $size"
-  test/large_font.sh "$size" site/src/fonts.tests
+  test/large_font.sh "$size" --only "at any font"
 done

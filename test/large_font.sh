@@ -2,7 +2,7 @@
 # Runs the tests of fonts in a Chromium whose font size has been set, as a reader would set it.
 # By itself it runs the brief ones at 24. Otherwise: large_font.sh SIZE [arguments for stet test]
 set -eu
-[ $# -gt 0 ] || set -- 24 site/src/fonts.tests --only "in brief"
+[ $# -gt 0 ] || set -- 24 --only "at any font, in brief"
 size=$1
 shift
 
@@ -25,8 +25,8 @@ chmod +x "$work/chromium"
 mkdir -p "$work/project/site"
 cp -R package.stet saved "$work/project"
 cp -R site/index.html site/style.css site/styles site/public site/src "$work/project/site"
-sed "s/^const font_size = 16$/const font_size = $size/" site/src/fonts.tests \
-  > "$work/project/site/src/fonts.tests"
+sed "s/^pub const font_size = 16$/pub const font_size = $size/" site/src/layout/windows.tests \
+  > "$work/project/site/src/layout/windows.tests"
 
 cd "$work/project"
 CHROME=$work/chromium stet test "$@"

@@ -1,8 +1,7 @@
 import test_tabs { css, open_tab, role, wait }
-import ./reader { each_case, on_table, open_case, read_to }
+import ./reader { each_case, open_case, read_to }
 import ./rules/evening { Evening }
 import ./rules/menu { Course }
-import ./story/script { Scene }
 
 with test_tabs
 
@@ -90,49 +89,6 @@ test "a case can be opened by its number, if there is one" {
   tab.type("Case number", "42")
   tab.press("enter")
   expect tab.address() == "/?seed=42"
-}
-
-test "on a phone, every chart fits above its caption, and a dish can be tapped" {
-  set_time_limit(3m)
-  tab = test_tabs.open_blank_tab()
-  tab.add_touch_screen()
-  tab.set_reduced_motion(true)
-  tab.resize(360, 700)
-  tab.visit("/?seed=7")
-  tab.tap(css(on_table(1)))
-  tab.tap("Back to the report")
-
-  stage = tab.bounding_box(css("#stage"))
-  for scene in [Scene.dates_counted, :pots, :bread, :invitation, :loose_ends, :accounts] {
-    read_to(tab, scene, eye_level: (stage.height + 700.0) / 2.0)
-    chart = tab.bounding_box(css("#exhibit > svg > g"))
-    expect chart.x >= 0.0 and chart.x + chart.width <= 360.0
-    expect chart.y + chart.height <= stage.height
-    expect not chart.overlaps(tab.bounding_box(css("figcaption")))
-    expect not tab.overflows_horizontally(css("html"))
-  }
-}
-
-test "on a phone that's on its side, the clock doesn't cover a journey's title" {
-  tab = open_case(7)
-  tab.resize(667, 320)
-  tab.click(css(on_table(1)))
-  tab.click(css("#stop-0 button"))
-  expect not tab.bounding_box(css("#clock")).overlaps(tab.bounding_box(css("#journey h2")))
-}
-
-test "in any wide window, the clock and its button keep off the report and the charts' headings" {
-  set_time_limit(3m)
-  (width, height) = each((568, 300), (667, 320), (844, 350), (720, 600), (1280, 800))
-  tab = open_case(7)
-  tab.resize(width, height)
-  for scene in [Scene.title, :pots] {
-    read_to(tab, scene, eye_level: F64(height) / 2.0)
-    tags = tab.bounding_boxes(css("#tags > *"))
-    for text in tab.bounding_boxes(css("#report, figcaption")) {
-      expect tags.all(tag => not tag.overlaps(text) and tag.x + tag.width <= F64(width))
-    }
-  }
 }
 
 test "nothing breaks under random use" {

@@ -12,6 +12,10 @@ pub fn is_within(box: BoundingBox, window: BoundingBox) -> Bool {
   0.0 <= box.x <= window.width - box.width and 0.0 <= box.y <= window.height - box.height
 }
 
+pub fn encloses(outer: BoundingBox, inner: BoundingBox) -> Bool {
+  is_within(BoundingBox { ..inner, x: inner.x - outer.x, y: inner.y - outer.y }, outer)
+}
+
 // A list scrolls by whole pixels.
 fn is_scrolled_into(line: BoundingBox, list: BoundingBox) -> Bool {
   list.y - 1.0 < line.y and line.y + line.height < list.y + list.height + 1.0

@@ -34,7 +34,8 @@ test "equal totals share a place, and the next place skips" {
   expect standings([], none).all(standing => standing.rank == 1 and standing.is_joint)
 }
 
-// This follows the ticket's words, and credits each mouthful and each parcel to just one kitchen.
+// This follows README.md's rules for a gift and a place, and shares nothing with gifts.stet. It
+// credits each mouthful and each parcel to just one kitchen.
 fn check_standings(dishes: [Dish], cook: House, found: [Standing]) {
   var gave = List.filled(12, [0, 0, 0])
   for dish in dishes {

@@ -2,7 +2,8 @@ fn arrivals(evening: Evening, is_wanted: fn(Dish) -> Bool) -> List<Int> {
   evening.dishes.filter(is_wanted).map(dish => dish.stops[0].minute).sorted()
 }
 
-// This follows the ticket's words, and shares nothing with the code that makes the sightings.
+// This follows README.md's rules for a statement, and shares nothing with the code that makes the
+// sightings.
 fn check_sightings(evening: Evening) {
   all = gather(evening)
   pots = arrivals(evening, dish => dish.recipe == :pot)

@@ -1,7 +1,7 @@
 // The figures over the dates and the bread have to be read against the sky.
 import test_tabs { BoundingBox, BrowserTab, css }
-import ./reader { numbers, open_case, read_to }
-import ./story/script { Scene }
+import ../reader { numbers, open_case, read_to }
+import ../story/script { Scene }
 
 with test_tabs
 
