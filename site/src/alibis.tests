@@ -173,6 +173,31 @@ test "each case has its own notebook, which lasts until that case is opened agai
   expect read_notebook(tab) == empty
 }
 
+test "the notebook starts empty, counts down to the last door, and closes onto the same card" {
+  set_time_limit(3m)
+  tab = open_case(1446)
+  read_to(tab, :invitation)
+  tab.click("Read your notebook")
+  expect tab.texts(css(".remaining"))[0].starts_with("12 doors remain:")
+  expect tab.is_visible(
+    "Nothing yet. Knock at a door, and the household will tell you whom it saw."
+  )
+
+  tab.click("Close")
+  call_at_doors(tab, last: 11)
+  tab.click("Notebook")
+  expect tab.texts(css(".remaining")) == ["1 door remains: No. 12"]
+  expect notebook_rows(tab).size == 22
+
+  tab.click("Close")
+  expect tab.texts(css("#call h2")) == ["Nermin Teyze, No. 11"] and tab.is_focused("Notebook")
+  tab.click("Knock at a door")
+  expect tab.count(css("dialog")) == 1
+  tab.click("Close")
+  expect tab.count(css("dialog")) == 0 and tab.is_focused("Knock at a door")
+  expect tab.texts(css("#call h2")) == ["Nermin Teyze, No. 11"]
+}
+
 test "the notebook leads to a door that remains, even in a browser that won't save anything" {
   set_time_limit(2m)
   tab = open_case(8)

@@ -183,6 +183,17 @@ test "at the finding, only she says that it was nothing" {
   expect tab.texts(css(".speech")) == ["You’re not leaving?"] and tab.count(css(".steam")) == 0
 }
 
+test "at the recommendations she's at her window with her pots, and only a call dims the street" {
+  tab = open_case(1446)
+  read_to(tab, :recommendations)
+  for is_calling in [false, true] {
+    if is_calling { knock_at(tab, 8) }
+    expect open_window(tab) == 8 and tab.count(css(".dish:has(.steam)")) == 2
+    expect tab.texts(css(".speech")) == ["Don’t tell your mother."]
+    expect tab.count(css(".offstage")) == if is_calling { 1 } else { 0 }
+  }
+}
+
 test "any door can be called at by keyboard alone, and the arrow keys then stay in the card" {
   set_time_limit(2m)
   tab = open_case(1446)

@@ -1,4 +1,4 @@
-import test_tabs { becomes_true, css, wait }
+import test_tabs { BrowserTab, becomes_true, css, wait }
 import ./reader {
   each_case, follow, is_following, on_table, open_case, read_to, register_row, time_shown,
 }
@@ -110,6 +110,54 @@ test "any dish can be followed from the register, by keyboard" {
   tab.click("Follow a dish")
   tab.click("Close")
   expect tab.texts(css("#journey h2")) == ["Alhaja Bisi’s jollof rice"]
+}
+
+// What the open journey's dish came with, its first stop's time and door, and what became of it.
+fn outline(tab: BrowserTab) -> List<Text> { tab.texts(css(".origin, #stop-0 :is(time, b), .fate")) }
+
+test "the pots on her sill lead to the journeys of the first pot and the last" {
+  set_time_limit(2m)
+  (left, right) = (".dish:has(.steam):has(+ .dish)", ".dish:has(.steam) + .dish")
+  tab = open_case(1446)
+  read_to(tab, :finding)
+  expect tab.bounding_box(css(left)).x < tab.bounding_box(css(right)).x
+  tab.click(css(left))
+  expect outline(tab) == [
+    "100 helpings (Mint), from Lalla Zohra’s window.",
+    "19:05",
+    "No. 2",
+    "99 eaten. Nobody would take the last one. Sent home: 1 to No. 12.",
+  ]
+
+  tab.press("escape")
+  tab.click(css(right))
+  expect outline(tab) == [
+    "109 helpings (Mint), from Lalla Zohra’s window.",
+    "20:05",
+    "No. 1",
+    "5 eaten. Sent home: 40 to No. 10 and 64 to No. 11.",
+  ]
+}
+
+test "once the register has been sorted, a row still leads to its own dish" {
+  set_time_limit(2m)
+  tab = open_case(1446)
+  read_to(tab, :bread)
+  tab.click("Follow a dish")
+  for _ in 0..2 { tab.click("Held") }
+  expect tab.texts(
+    css(".register tbody tr:nth-child(-n+2) > :is(:nth-child(1), :nth-child(3), :nth-child(4))")
+  )
+    == [
+      "An unrecorded plate of dates", "19:11", "207",
+      "An unrecorded plate of dates", "19:35", "203",
+    ]
+
+  tab.click(register_row(1))
+  expect tab.texts(css(".origin, .fate")) == [
+    "207 dates (Sukkari), handed in by a child who did not stay.",
+    "9 eaten. Sent home: 85 to No. 3, 53 to No. 2 and 60 to No. 4.",
+  ]
 }
 
 test "a journey that's swapped for another and cut short keeps the reader's place" {

@@ -1,6 +1,8 @@
 import random
 import test_tabs { BrowserTab, css, wait }
-import ./reader { follow, house_behind, numbers, open_case, read_to, register_row, stamped_doors }
+import ./reader {
+  follow, house_behind, numbers, open_case, press_at, read_to, register_row, stamped_doors,
+}
 import ./rules/evening { Evening }
 import ./rules/menu { Food }
 import ./story/script { Scene }
@@ -120,6 +122,26 @@ test "the finding tells the reader whether they were right" {
   expect tab.has_text(verdict, innocent.family.garnish.label)
 
   tab.click(css(".tag[data-house='{evening.culprit.house}']"))
+  expect tab.has_text(verdict, "You named her correctly.")
+}
+
+test "an answer can be changed after the reveal, but not to a cook who has been stamped" {
+  set_time_limit(2m)
+  verdict = css("#scene-finding .aside")
+  tab = open_case(1446)
+  read_to(tab, :invitation)
+  tab.click("Ibu Ratna, No.\u{a0}2")
+  read_to(tab, :finding)
+  expect tab.texts(verdict)[0]
+    .starts_with("You named Ibu Ratna, but the figures for Medjool add up.")
+
+  read_to(tab, :invitation)
+  tab.click("Lalla Zohra, No.\u{a0}8")
+  stamped = css(".tag.cleared[data-house='2']")
+  expect tab.has_text(stamped, "Emina")
+  (x, y) = reader.middle(tab.bounding_box(stamped))
+  press_at(tab, css("#stage"), x, y)
+  expect tab.is_visible("You have named Lalla Zohra. Read on.")
   expect tab.has_text(verdict, "You named her correctly.")
 }
 

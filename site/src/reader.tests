@@ -87,7 +87,7 @@ pub fn under_chart(door: Int) -> Text { css(".house-label:nth-of-type({door}) .f
 // The selector of a dish, by its position in the evening's list.
 pub fn on_table(index: Int) -> Text { "#tableware [data-dish='{index}']" }
 
-// Presses whatever is at this point of the target, even if that doesn't take taps.
+// Presses whatever is at this point of the target.
 pub fn press_at(tab: BrowserTab, target: Str, x: F64, y: F64) {
   tab.point_at(target, x, y)
   tab.pointer_down()
