@@ -6,28 +6,28 @@ import ./report/register { RegisterButton }
 import ./report/report { Report }
 import ./stage/clock_tag { ClockTag }
 import ./stage/stage { Stage }
-import ./state/calling
 import ./state/case_file
 import ./state/detour
 import ./state/journey
+import ./state/progress
 import ./state/reading
 
 view Page() {
   <main
     class="light"
-    class.following={journey.followed is not none}
-    class.calling={calling.house is not none}
+    class.following={detour.followed is not none}
+    class.calling={detour.host is not none}
     class.returning={reading.is_returning}
     on.keydown={card_keys.scroll_card(event)}
     on.keydown.escape={detour.end()}
   >
     <div id="tags">
       <ClockTag/>
-      if calling.doors_answer { <KnockButton/> }
+      if progress.doors_answer { <KnockButton/> }
       <RegisterButton/>
     </div>
-    if journey.dish is some(dish) { <JourneyCard dish={dish} key={journey.followed}/> }
-    if calling.household is some(household) { <CallCard household={household}/> }
+    if journey.dish is some(dish) { <JourneyCard dish={dish} key={detour.followed}/> }
+    if detour.host is some(household) { <CallCard household={household}/> }
     <Report key={(case_file.tonight.seed, case_file.times_opened)}/>
     <Stage/>
   </main>

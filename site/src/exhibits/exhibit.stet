@@ -1,8 +1,8 @@
 // The chart that hangs in the sky for each scene.
 import ../art/shapes { Point, ease }
 import ../rules/menu { Course, Food }
-import ../state/calling
 import ../state/case_file
+import ../state/detour
 import ../state/reading
 import ../state/viewpoint
 import ../story/camera
@@ -125,7 +125,7 @@ view HouseLabels() {
 
   for household in case_file.tonight.households {
     x = @sky.column(household.house)
-    <g class="house-label" role="presentation" on.click={calling.knock(household.house)}>
+    <g class="house-label" role="presentation" on.click={detour.knock(household.house)}>
       <rect
         x={x - width / 2.0}
         y={top}

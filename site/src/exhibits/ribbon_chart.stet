@@ -8,7 +8,7 @@ import ../rules/dishes { Dish }
 import ../rules/places { house_count }
 import ../stage/cutout { Cutout }
 import ../state/case_file
-import ../state/journey
+import ../state/detour
 import ./entrance { unfurling }
 import ./perches { Perch, halo_radius, halo_rise }
 import ./plot { Plot }
@@ -36,7 +36,7 @@ pub view Kites(plot: Plot, flock: [Perch]) {
       role="presentation"
       data-dish={perch.dish}
       fill={ribbons.color(dish)}
-      on.click={journey.follow(perch.dish)}
+      on.click={detour.follow(perch.dish)}
     >
       <Kite plot={plot} dish={dish} perch={perch} ceiling={@ceiling}/>
     </g>

@@ -7,7 +7,7 @@ import ../rules/menu { Course, Food }
 import ../rules/places { house_count }
 import ../stage/cutout { Cutout }
 import ../state/case_file
-import ../state/journey
+import ../state/detour
 import ./plot { Plot }
 
 // The room that one item takes in a bar, and how many lie side by side.
@@ -101,7 +101,7 @@ view Bar(portions: [Portion], cell: Cell) {
       class="dish"
       role="presentation"
       data-food={portion.food}
-      on.click={journey.follow(portion.dish)}
+      on.click={detour.follow(portion.dish)}
     >
       <path class="room" d={cell.room(below, portion.amount)}/>
       for number in below..below + portion.amount {

@@ -2,7 +2,6 @@
 import icons { Icon }
 import ../rules/households { Household }
 import ../rules/places { House, door }
-import ../state/calling
 import ../state/detour
 import ./household_account { HouseholdAccount }
 import ./notebook { NotebookButton }
@@ -34,14 +33,14 @@ pub view CallCard(household: Household) {
         <button
           class="before"
           aria-label="Next door, {door(before)}"
-          on.click={calling.knock(before)}
+          on.click={detour.knock(before)}
         >
           <Icon name={icons.arrow_left}/>{door(before)}
         </button>
       }
       <NotebookButton label="Notebook"/>
       if House.of(household.house + 1) is some(after) {
-        <button class="after" aria-label="Next door, {door(after)}" on.click={calling.knock(after)}>
+        <button class="after" aria-label="Next door, {door(after)}" on.click={detour.knock(after)}>
           {door(after)}<Icon name={icons.arrow_right}/>
         </button>
       }

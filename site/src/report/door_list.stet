@@ -1,6 +1,5 @@
 // A list of every door, for calling at one that's out of sight, or without a pointer.
 import widgets/dialog
-import ../state/calling
 import ../state/case_file
 import ../state/detour { Opener }
 import ./wording { cook_of }
@@ -20,8 +19,7 @@ pub view KnockButton() {
           <button
             on.click={
               @is_open = false
-              detour.begin_from(:doors)
-              calling.knock(household.house)
+              detour.begin(:call(household.house), from: :doors)
               Window.focus("call-notes")
             }
           >

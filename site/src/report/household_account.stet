@@ -9,7 +9,7 @@ import ../rules/gifts { Rank }
 import ../rules/menu { Course }
 import ../rules/places { House }
 import ../state/case_file
-import ../state/journey
+import ../state/detour
 import ../state/progress
 import ./tally { columns_after }
 import ./wording { dish_title, listed }
@@ -68,7 +68,7 @@ table suffix(rank: Rank) -> Str {
 view Parcel(parcel: Portion, house: House) {
   dish = case_file.tonight.dishes[parcel.dish]
 
-  <button class="plain" on.click={journey.follow(parcel.dish)}>
+  <button class="plain" on.click={detour.follow(parcel.dish)}>
     <b>{parcel.food.course.counted(parcel.amount)}</b>
     " ({parcel.food.label}) from "
     <u>{source(dish, house)}</u>

@@ -3,7 +3,6 @@ import icons { Icon }
 import ../rules/clock { time_text }
 import ../rules/dishes { Dish }
 import ../rules/places { door }
-import ../state/calling
 import ../state/case_file
 import ../state/detour
 import ../state/journey
@@ -93,8 +92,8 @@ view Fate(dish: Dish) {
     for i, parcel in dish.parcels key i {
       words = "{parcel.amount} to {door(parcel.house)}"
       {separator(i, dish.parcels.size)}
-      if calling.doors_answer {
-        <button class="link" on.click={calling.knock(parcel.house)}>{words}</button>
+      if progress.doors_answer {
+        <button class="link" on.click={detour.knock(parcel.house)}>{words}</button>
       } else {
         {words}
       }

@@ -7,7 +7,6 @@ import ../rules/evening { Evening }
 import ../rules/kindnesses
 import ../rules/places { House, door }
 import ../rules/sightings { Sighting }
-import ../state/calling
 import ../state/case_file
 import ../state/detour { Opener }
 import ../state/progress
@@ -30,8 +29,7 @@ pub view NotebookButton(label: Str, opener: Opener? = none) {
         <Remaining
           on.pick={
             @is_open = false
-            if opener is some(button) { detour.begin_from(button) }
-            calling.knock(value)
+            detour.begin(:call(value), from: opener)
             Window.focus("call-notes")
           }
         />

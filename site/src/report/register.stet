@@ -6,7 +6,6 @@ import ../rules/clock { time_text }
 import ../rules/evening { Evening }
 import ../state/case_file
 import ../state/detour { Opener }
-import ../state/journey
 import ./wording { dish_title }
 
 data Entry {
@@ -49,8 +48,7 @@ pub view RegisterButton() {
       <Register
         on.pick={
           @is_open = false
-          detour.begin_from(:register)
-          journey.follow(value)
+          detour.begin(:journey(value), from: :register)
           Window.focus("journey")
         }
       />

@@ -5,8 +5,8 @@ import ../art/shapes { polygon, snip }
 import ../art/street_plan { house_left, house_middle, sill }
 import ../rules/families { Family }
 import ../rules/places { House }
-import ../state/calling
 import ../state/case_file
+import ../state/detour
 import ../state/progress
 import ../state/reading
 import ../story/dossiers { dossier }
@@ -38,7 +38,7 @@ pub view Interview() {
   if progress.at_window is some(household) {
     // Until the reveal, her window is like anyone's.
     is_exposed = progress.is_solved and household == case_file.tonight.culprit
-    if reading.scene != :recommendations or calling.house is not none {
+    if reading.scene != :recommendations or detour.host is not none {
       <path class="offstage" d={offstage(household.house)}/>
     }
     if is_exposed { <SecretKitchen/> }

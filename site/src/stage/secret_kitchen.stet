@@ -5,7 +5,7 @@ import ../art/shapes { Point, mix }
 import ../art/street_plan { sill_of, spot }
 import ../rules/dishes { Dish }
 import ../state/case_file
-import ../state/journey
+import ../state/detour
 import ./cutout { Cutout }
 
 const pot_offset = 58.0
@@ -29,7 +29,7 @@ view PotOnSill(index: Size, side: F64) {
     class="dish"
     role="presentation"
     transform="translate({@sill.x + pot_offset * side} {@sill.y + 4.0})"
-    on.click={journey.follow(index)}
+    on.click={detour.follow(index)}
   >
     for wisp in 0..3 {
       <path

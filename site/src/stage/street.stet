@@ -6,8 +6,8 @@ import ../art/paper
 import ../art/street_plan { house_left }
 import ../rules/households { Household }
 import ../rules/places { House }
-import ../state/calling
 import ../state/case_file
+import ../state/detour
 import ../state/progress
 import ../state/viewpoint
 import ./backdrop { Scenery }
@@ -39,7 +39,7 @@ view HouseFront(household: Household) {
     class="front-door"
     role="presentation"
     d={houses.doorway()}
-    on.click={calling.knock(household.house)}
+    on.click={detour.knock(household.house)}
   />
   <path class="panes" d={houses.panes()}/>
   <path d={houses.glazing_bars()} fill={paper.brown}/>

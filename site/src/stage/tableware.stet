@@ -10,6 +10,7 @@ import ../rules/fullness { fullness_at }
 import ../rules/menu { Course }
 import ../rules/places { House, Place, house_count }
 import ../state/case_file
+import ../state/detour
 import ../state/journey
 import ../state/progress
 import ../state/viewpoint
@@ -59,8 +60,8 @@ view DishOnTable(dish: Dish, index: Size) {
     <g
       class="dish"
       role="presentation"
-      class.followed={journey.followed == index}
-      on.click={journey.follow(index)}
+      class.followed={detour.followed == index}
+      on.click={detour.follow(index)}
       data-dish={index}
       data-fullness={@fullness}
       transform="translate({at.x} {at.y}) scale(1.12)"

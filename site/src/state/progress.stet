@@ -4,13 +4,12 @@ import ../rules/households { Household }
 import ../rules/places { House }
 import ../rules/seeds { Seed }
 import ../story/script { Scene }
-import ./calling
 import ./case_file
-import ./journey
+import ./detour
 import ./reading
 
 // A journey goes back in time, to before anyone was suspected.
-live is_replay = journey.followed is not none
+live is_replay = detour.followed is not none
 
 pub live cleared: List<House> = if @is_replay {
   []
@@ -21,9 +20,10 @@ pub live cleared: List<House> = if @is_replay {
 pub live at_window: Household? = if @is_replay {
   none
 } else {
-  calling.household else script.interviewed(reading.scene, case_file.findings)
+  detour.host else script.interviewed(reading.scene, case_file.findings)
 }
 
+pub live doors_answer = Int(reading.scene) >= Int(Scene.discrepancy)
 pub live is_solved = Int(reading.scene) >= Int(Scene.loose_ends)
 
 // Crediting her with the unrecorded dishes any sooner would give her away.

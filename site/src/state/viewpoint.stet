@@ -1,11 +1,12 @@
-// Where and when the stage is seen from. That follows the report, except in a journey or a call.
+// Where and when the stage is seen from. That follows the report, except on a detour.
 import ../art/shapes { ease }
 import ../rules/clock
+import ../rules/dishes { Dish }
 import ../story/camera { Camera }
 import ../story/passing
 import ../story/script
-import ./calling
 import ./case_file
+import ./detour
 import ./journey
 import ./reading
 
@@ -16,23 +17,26 @@ var glided = 0.0
 
 pub live frame = reading.frame
 
-pub live minute = if journey.followed is not none {
-  journey.minute
-} else if calling.house is not none {
-  F64(clock.home_time)
-} else {
-  script.minute_at(reading.position)
+pub live minute = match detour.current {
+  some(:call(_)) => F64(clock.home_time)
+  some(:journey(_)) => journey.minute
+  none => script.minute_at(reading.position)
 }
 
 pub live whole_minute = @minute.floor().to_int_clamped(clock.table_laid, clock.home_time)
 pub live has_sun_set = @whole_minute >= clock.sunset
 
-live aim: Camera = if journey.dish is some(dish)
-    and passing.progress_at(dish, @minute) is some(progress) {
-  camera.follow(@frame, passing.position(dish, progress).x)
-} else if calling.house is some(house) {
-  camera.call_at(@frame, house)
-} else {
+live aim: Camera = match detour.current {
+  some(:call(house)) => camera.call_at(@frame, house)
+  some(:journey(index)) => aim_at(case_file.tonight.dishes[index]) else scripted_aim()
+  none => scripted_aim()
+}
+
+fn aim_at(dish: Dish) -> Camera? {
+  camera.follow(@frame, passing.position(dish, try passing.progress_at(dish, @minute)).x)
+}
+
+fn scripted_aim() -> Camera {
   script.camera_at(reading.position, @frame, case_file.findings)
 }
 
