@@ -10,14 +10,14 @@ import ./state/case_file
 import ./state/detour
 import ./state/journey
 import ./state/progress
-import ./state/reading
+import ./state/scrolling
 
 view Page() {
   <main
     class="light"
     class.following={detour.followed is not none}
     class.calling={detour.host is not none}
-    class.returning={reading.is_returning}
+    class.returning={scrolling.is_returning}
     on.keydown={card_keys.scroll_card(event)}
     on.keydown.escape={detour.end()}
   >

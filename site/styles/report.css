@@ -15,7 +15,8 @@
   pointer-events: none;
 }
 
-/* The router keeps trying for its old offset until the page is long enough to reach it. */
+/* This is on while src/state/scrolling.stet puts the page back at the reader's place. The router
+   keeps trying for its old offset until the page is long enough to reach it. */
 main.returning {
   padding-bottom: 1000000px;
 }

@@ -1,9 +1,9 @@
 import ../art/shapes { ease }
-import ../state/reading
+import ../state/display
 
 // Goes from 0 to 1 once its view has appeared.
 pub helper unfurling(milliseconds: F64) {
-  pub var part = if reading.prefers_stillness { 1.0 } else { 0.0 }
+  pub var part = if display.prefers_stillness { 1.0 } else { 0.0 }
 
   task unfurl {
     began = await Window.next_frame()

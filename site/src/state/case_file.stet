@@ -5,7 +5,7 @@ import ../rules/inquiry
 import ../rules/seeds { Seed }
 import ../rules/sightings
 import ./progress
-import ./reading
+import ./scrolling
 
 const usual_seed = 1446
 
@@ -24,6 +24,6 @@ fn read_seed(text: Str) -> Seed? { Seed.of(try text.to_int()) }
 pub fn open(seed: Seed) {
   @times_opened += 1
   progress.forget(seed)
-  reading.start_over(seed)
+  scrolling.start_over(seed)
   router.push("?seed={seed}")
 }

@@ -3,7 +3,7 @@ import ../rules/dishes { Dish }
 import ../story/passing
 import ./case_file
 import ./detour
-import ./reading
+import ./display
 import ./viewpoint
 
 pub var minute = 0.0
@@ -18,7 +18,7 @@ pub live dish: Dish? = detour.followed.map(index => case_file.tonight.dishes[ind
 pub fn start(chosen: Dish) {
   @times_begun += 1
   @is_browsing = false
-  @is_playing = not reading.prefers_stillness
+  @is_playing = not display.prefers_stillness
   @minute = F64(if @is_playing { chosen.first_stop().minute } else { chosen.last_stop().minute })
 }
 

@@ -7,6 +7,7 @@ import ../story/passing
 import ../story/script
 import ./case_file
 import ./detour
+import ./display
 import ./journey
 import ./reading
 
@@ -15,7 +16,7 @@ const glide_milliseconds = 800.0
 var gliding_from: Camera? = none
 var glided = 0.0
 
-pub live frame = reading.frame
+pub live frame = display.frame
 
 pub live minute = match detour.current {
   some(:call(_)) => F64(clock.home_time)
@@ -46,7 +47,7 @@ pub live seen_from: Camera = @gliding_from.map(from => from.toward(@aim, @glided
 pub action glide() {
   restart if running
 
-  if not reading.prefers_stillness {
+  if not display.prefers_stillness {
     @gliding_from = @seen_from
     @glided = 0.0
     began = await Window.next_frame()
