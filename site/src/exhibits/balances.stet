@@ -2,6 +2,7 @@
 import ../art/food
 import ../art/paper
 import ../art/shapes { bowl, leaf, ogee, polygon, rectangle }
+import ../rules/families { Family }
 import ../rules/menu { Course, Food }
 import ../stage/cutout { Cutout }
 import ../state/case_file
@@ -20,7 +21,7 @@ table Entry | label: Str  | color: Literal {
   went_home | "went home" | paper.cream
 }
 
-pub view Balances(plot: Plot) {
+pub view Balances(plot: Plot, secret_cook: Family) {
   live weighing = unfurling(3000.0)
 
   scale = min(
@@ -36,15 +37,14 @@ pub view Balances(plot: Plot) {
       transform="translate({x} {plot.footing()}) scale({scale})"
     >
       <text class="figure" y={beam_level - 46.0} font-size="24">{course.many}</text>
-      <Balance course={course} counted={@weighing.part}/>
+      <Balance course={course} kind={secret_cook.food(course)} counted={@weighing.part}/>
     </g>
   }
 }
 
 // `counted` is how much of the unrecorded food has been put on the scales so far.
-view Balance(course: Course, counted: F64) {
+view Balance(course: Course, kind: Food, counted: F64) {
   account = case_file.tonight.course_account(course)
-  kind = case_file.tonight.culprit.family.food(course)
   window = (F64(account.unrecorded) * counted).round().to_int_clamped(0, account.unrecorded)
   tilt = 0.8 * F64(account.surplus() - window) / F64(account.found())
   (reach, dip) = (half_beam * tilt.cos(), half_beam * tilt.sin())

@@ -3,6 +3,7 @@ import ../art/shapes { Point, ease }
 import ../rules/menu { Course, Food }
 import ../state/case_file
 import ../state/detour
+import ../state/progress
 import ../state/reading
 import ../state/viewpoint
 import ../story/camera
@@ -83,7 +84,7 @@ view Convergence() {
 
   <Chart title="Exhibit B, continued" note="Every unrecorded dish, traced back.">
     <Hours plot={@sky}/>
-    <LooseEnds plot={@sky}/>
+    if progress.known_cook is some(cook) { <LooseEnds plot={@sky} kitchen={cook.house}/> }
     <g class="traced">
       <Kites plot={@sky} flock={@unrecorded}/>
     </g>
@@ -92,7 +93,7 @@ view Convergence() {
 
 view Accounts() {
   <Chart title="The final accounts" note="What came to the table, weighed against what left it.">
-    <Balances plot={@sky}/>
+    if progress.known_cook is some(cook) { <Balances plot={@sky} secret_cook={cook.family}/> }
   </Chart>
 }
 

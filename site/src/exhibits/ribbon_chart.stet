@@ -5,7 +5,7 @@ import ../art/shapes { Point, ease, mix }
 import ../art/street_plan
 import ../rules/clock
 import ../rules/dishes { Dish }
-import ../rules/places { house_count }
+import ../rules/places { House, house_count }
 import ../stage/cutout { Cutout }
 import ../state/case_file
 import ../state/detour
@@ -74,10 +74,9 @@ view Ribbon(plot: Plot, line: [Point]) {
 }
 
 // The loose ends are pulled, and all lead to the same place.
-pub view LooseEnds(plot: Plot) {
+pub view LooseEnds(plot: Plot, kitchen: House) {
   live pull = unfurling(3600.0)
-  live kitchen = case_file.tonight.culprit.house
-  live window = plot.place(street_plan.sill_of(@kitchen))
+  live window = plot.place(street_plan.sill_of(kitchen))
 
   for ring in 1..=3 {
     <circle
@@ -88,7 +87,7 @@ pub view LooseEnds(plot: Plot) {
     />
   }
   for index, dish in case_file.tonight.dishes if dish.is_unrecorded() key index {
-    line = routes.way_back(plot, dish, @kitchen)
+    line = routes.way_back(plot, dish, kitchen)
     length = (F64(line.size) * @pull.part).to_int_clamped(0, line.size)
     <g class="loose-end" fill={ribbons.color(dish)}><Ribbon plot={plot} line={line[..length]}/></g>
   }

@@ -71,7 +71,7 @@ pub view Recommendations() {
   var wanted: Seed? = seeds.next_seed(case_file.tonight.seed)
 
   // Tab would bring someone here straight from the question, past the answer.
-  live tab_order = if progress.is_solved { 0 } else { -1 }
+  live tab_order = if progress.known_cook is none { -1 } else { 0 }
 
   <h2>"Recommendations"</h2>
   <p>

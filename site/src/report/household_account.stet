@@ -45,7 +45,7 @@ pub view HouseholdAccount(house: House) {
 }
 
 view Gift(house: House) {
-  live standing = gifts.standings(case_file.tonight.dishes, progress.known_cook)[house]
+  live standing = gifts.standings(case_file.tonight.dishes, progress.known_cook?.house)[house]
   live amounts = Course.all.map(course => course.counted(@standing.gift.of_course(course)))
 
   <p class="gift">
@@ -73,9 +73,7 @@ view Parcel(parcel: Portion, house: House) {
     " ({parcel.food.label}) from "
     <u>{source(dish, house)}</u>
     if dish.declared_by == house { ", " <b class="verdict">"returned"</b> }
-    if dish.is_unrecorded() and progress.is_solved {
-      ", which came from {case_file.tonight.culprit.family.cook}’s window"
-    }
+    if progress.known_window(dish) is some(hers) { ", which came from {hers.family.cook}’s window" }
   </button>
 }
 

@@ -64,10 +64,9 @@ pub view JourneyCard(dish: Dish) {
 
 fn origin(dish: Dish) -> Text {
   contents = "{dish.food.course.counted(dish.amount)} ({dish.food.label})"
-  match dish.declared_by {
-    some(house) => "{contents}, declared by {door(house)}."
-    none if progress.is_solved =>
-      "{contents}, from {case_file.tonight.culprit.family.cook}’s window."
+  if dish.declared_by is some(house) { return "{contents}, declared by {door(house)}." }
+  match progress.known_window(dish) {
+    some(hers) => "{contents}, from {hers.family.cook}’s window."
     none => "{contents}, handed in by a child who did not stay."
   }
 }

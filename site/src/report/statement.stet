@@ -33,7 +33,7 @@ pub view PotTimes() {
 
 // Until the reveal, matching the times is the reader's job.
 pub view AlibiMark(minute: Int) {
-  if progress.is_solved and sightings.is_alibi(case_file.tonight.dishes, minute) {
+  if progress.known_cook is not none and sightings.is_alibi(case_file.tonight.dishes, minute) {
     " " <b class="verdict">"Alibi"</b>
   }
 }

@@ -5,7 +5,6 @@ import ../art/shapes { polygon, snip }
 import ../art/street_plan { house_left, house_middle, sill }
 import ../rules/families { Family }
 import ../rules/places { House }
-import ../state/case_file
 import ../state/detour
 import ../state/progress
 import ../state/reading
@@ -37,11 +36,11 @@ pub view Interview() {
   }
   if progress.at_window is some(household) {
     // Until the reveal, her window is like anyone's.
-    is_exposed = progress.is_solved and household == case_file.tonight.culprit
+    is_exposed = progress.known_cook == household
     if reading.scene != :recommendations or detour.host is not none {
       <path class="offstage" d={offstage(household.house)}/>
     }
-    if is_exposed { <SecretKitchen/> }
+    if is_exposed { <SecretKitchen kitchen={household.house}/> }
     <g transform="translate({house_left(household.house) + sill.x} -312)" key={household.house}>
       <Speech words={statement(household.family, is_exposed)}/>
     </g>

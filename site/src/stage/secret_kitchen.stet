@@ -1,34 +1,35 @@
-// What's found at the culprit's window.
+// What's found at the secret cook's window. These views are told which kitchen is hers.
 import ../art/food
 import ../art/ribbons
 import ../art/shapes { Point, mix }
 import ../art/street_plan { sill_of, spot }
 import ../rules/dishes { Dish }
+import ../rules/places { House }
 import ../state/case_file
 import ../state/detour
 import ./cutout { Cutout }
 
 const pot_offset = 58.0
 
-live sill = sill_of(case_file.tonight.culprit.house)
-
-pub view SecretKitchen() {
+pub view SecretKitchen(kitchen: House) {
   live dishes = case_file.tonight.dishes
 
-  for index, dish in @dishes if dish.is_unrecorded() key index { <WayOut dish={dish}/> }
+  for index, dish in @dishes if dish.is_unrecorded() key index {
+    <WayOut dish={dish} kitchen={kitchen}/>
+  }
   if @dishes.find_where(dish => dish.recipe == :pot) is some(first) {
-    <PotOnSill index={first} side={-1.0}/>
+    <PotOnSill index={first} sill={sill_of(kitchen)} side={-1.0}/>
   }
   if @dishes.find_last_where(dish => dish.recipe == :pot) is some(last) {
-    <PotOnSill index={last} side={1.0}/>
+    <PotOnSill index={last} sill={sill_of(kitchen)} side={1.0}/>
   }
 }
 
-view PotOnSill(index: Size, side: F64) {
+view PotOnSill(index: Size, sill: Point, side: F64) {
   <g
     class="dish"
     role="presentation"
-    transform="translate({@sill.x + pot_offset * side} {@sill.y + 4.0})"
+    transform="translate({sill.x + pot_offset * side} {sill.y + 4.0})"
     on.click={detour.follow(index)}
   >
     for wisp in 0..3 {
@@ -43,14 +44,14 @@ view PotOnSill(index: Size, side: F64) {
 }
 
 // The ribbon from her sill to where a dish was first seen.
-pub view WayOut(dish: Dish) {
-  stop = dish.first_stop()
+pub view WayOut(dish: Dish, kitchen: House) {
+  (sill, stop) = (sill_of(kitchen), dish.first_stop())
   to = spot(stop.place)
-  side = if to.x < @sill.x { -1.0 } else { 1.0 }
+  side = if to.x < sill.x { -1.0 } else { 1.0 }
 
   // The ribbons fly at different heights, so that they can be told apart.
-  reach = min((to.x - @sill.x).abs() * 0.3, 260.0)
-  from = Point { x: @sill.x + pot_offset * side, y: @sill.y - 16.0 }
+  reach = min((to.x - sill.x).abs() * 0.3, 260.0)
+  from = Point { x: sill.x + pot_offset * side, y: sill.y - 16.0 }
   level = from.y - reach * F64(stop.place.seat) / 4.0
   leaving = Point { x: from.x + reach * side, y: level }
   arriving = Point { x: mix(from.x, to.x, 0.8), y: level }

@@ -25,7 +25,9 @@ live ribbon_opacity = 1.0 - ease(viewpoint.minute, F64(clock.last_call), F64(clo
 
 pub view Tableware() {
   if journey.dish is some(followed) {
-    if followed.is_unrecorded() and progress.is_solved { <WayOut dish={followed}/> }
+    if progress.known_window(followed) is some(hers) {
+      <WayOut dish={followed} kitchen={hers.house}/>
+    }
     <Trail dish={followed} length={F64(followed.stops.size)}/>
   } else if @is_packing {
     for house in 0..house_count { <Tubs house={house}/> }

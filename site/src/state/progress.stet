@@ -1,5 +1,6 @@
 // What the Inquiry has established by the point that the reader has reached.
 import storage
+import ../rules/dishes { Dish }
 import ../rules/households { Household }
 import ../rules/places { House }
 import ../rules/seeds { Seed }
@@ -24,10 +25,21 @@ pub live at_window: Household? = if @is_replay {
 }
 
 pub live doors_answer = Int(reading.scene) >= Int(Scene.discrepancy)
-pub live is_solved = Int(reading.scene) >= Int(Scene.loose_ends)
 
-// Crediting her with the unrecorded dishes any sooner would give her away.
-pub live known_cook: House? = if @is_solved { case_file.tonight.culprit.house } else { none }
+// The secret cook, once she has been revealed. Anything that could point to her gets her from here,
+// and so has nobody to point to before that. There are two exceptions. The closing captions, in
+// report/conclusions.stet, are always on the page, below the reveal. And story/script.stet, which
+// aims the camera and opens her window, has a proof that it keeps the secret.
+pub live known_cook: Household? = if Int(reading.scene) >= Int(Scene.loose_ends) {
+  case_file.tonight.culprit
+} else {
+  none
+}
+
+// Whose window an unrecorded dish came through, once that's known.
+pub fn known_window(dish: Dish) -> Household? {
+  if dish.is_unrecorded() { @known_cook } else { none }
+}
 
 // The reader's own answers, which last as long as the tab does.
 live answers = storage.slot("answers", Map<Seed, House>(), area: :session, shows_notice: false)
