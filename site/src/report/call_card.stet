@@ -3,6 +3,7 @@ import icons { Icon }
 import ../rules/households { Household }
 import ../rules/places { House, door }
 import ../state/detour
+import ./cards { Card }
 import ./household_account { HouseholdAccount }
 import ./notebook { NotebookButton }
 import ./statement { Statement }
@@ -12,13 +13,13 @@ pub view CallCard(household: Household) {
   task start_at_the_top {
     restart on household.house
 
-    Window.scroll("call-notes", 0, 0)
+    Window.scroll(Card.call.list_id, 0, 0)
   }
 
   <aside id="call" class="caption" aria-label="A call on a household" tabindex="-1">
     <h2 aria-live="polite">{cook_of(household)}</h2>
     <div
-      id="call-notes"
+      id={Card.call.list_id}
       class="scrolling"
       role="region"
       aria-label="Account and statement"

@@ -2,12 +2,15 @@
 // Left to the browser, they could take the report on to its answer.
 import browser
 import page
+import ../state/detour
 import ../state/journey
+import ./cards
 
 const pixels_per_arrow = 40.0
 
 pub fn scroll_card(event: KeyEvent) {
-  list = document.query_selector("#call-notes, #journey .custody") else return
+  shown = detour.current else return
+  list = document.get_element_by_id(cards.card_for(shown).list_id) else return
   if is_spoken_for(event) { return }
 
   // A page keeps a line or two of the last in sight.

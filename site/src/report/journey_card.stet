@@ -8,6 +8,7 @@ import ../state/detour
 import ../state/journey
 import ../state/progress
 import ../state/viewpoint
+import ./cards { Card }
 import ./wording { dish_title, separator }
 
 const excuses: List<Text> = [
@@ -27,9 +28,15 @@ pub view JourneyCard(dish: Dish) {
     if @reached is some(index) { Window.scroll_into_view("stop-{index}") }
   }
 
-  <aside id="journey" class="caption" aria-label="A dish’s journey" tabindex="-1" autofocus>
+  <aside
+    id={Card.journey.focus_id}
+    class="caption"
+    aria-label="A dish’s journey"
+    tabindex="-1"
+    autofocus
+  >
     <h2>{dish_title(case_file.tonight, dish)}</h2>
-    <div class="custody">
+    <div id={Card.journey.list_id} class="custody">
       <p class="origin">{origin(dish)}</p>
       <ol>
         for index, stop in dish.stops key index {

@@ -1,7 +1,6 @@
 // The sightings that the reader has collected, and the doors that remain.
 import fields
 import extra/data_table
-import widgets/dialog
 import ../rules/clock { time_text }
 import ../rules/evening { Evening }
 import ../rules/kindnesses
@@ -10,33 +9,21 @@ import ../rules/sightings { Sighting }
 import ../state/case_file
 import ../state/detour { Opener }
 import ../state/progress
+import ./picker { Picker, picking }
 import ./statement { AlibiMark, PotTimes }
 import ./wording { cook_of }
 
 // The one on a card is no `opener`, since it goes when the call does.
 pub view NotebookButton(label: Str, opener: Opener? = none) {
-  var is_open = false
+  live list = picking(opener)
 
-  <button id={opener?.id} class="to-notebook" on.click={@is_open = true}>{label}</button>
-  if @is_open {
-    <dialog.Dialog class="notebook" aria-label="Your notebook" on.close={@is_open = false}>
-      <header class="row">
-        <h2>"Your notebook"</h2>
-        <button class="end" on.click={@is_open = false}>"Close"</button>
-      </header>
-      <p><PotTimes/></p>
-      <div class="scrolling" role="region" aria-label="Doors and sightings" tabindex="0" autofocus>
-        <Remaining
-          on.pick={
-            @is_open = false
-            detour.begin(:call(value), from: opener)
-            Window.focus("call-notes")
-          }
-        />
-        <Entries/>
-      </div>
-    </dialog.Dialog>
-  }
+  <Picker picker={@list} label={label} title="Your notebook" kind="notebook" class="to-notebook">
+    <p><PotTimes/></p>
+    <div class="scrolling" role="region" aria-label="Doors and sightings" tabindex="0" autofocus>
+      <Remaining on.pick={@list.pick(:call(value))}/>
+      <Entries/>
+    </div>
+  </Picker>
 }
 
 view Remaining(on.pick: House) {

@@ -1,11 +1,10 @@
 // A list of every dish, for finding one that's out of sight, or without a pointer.
 import fields
 import extra/data_table
-import widgets/dialog
 import ../rules/clock { time_text }
 import ../rules/evening { Evening }
 import ../state/case_file
-import ../state/detour { Opener }
+import ./picker { Picker, picking }
 import ./wording { dish_title }
 
 data Entry {
@@ -36,24 +35,11 @@ fn entries(evening: Evening) -> List<Entry> {
 }
 
 pub view RegisterButton() {
-  var is_open = false
+  live list = picking(:register)
 
-  <button id={Opener.register.id} on.click={@is_open = true}>"Follow a dish"</button>
-  if @is_open {
-    <dialog.Dialog class="register" aria-label="Register of dishes" on.close={@is_open = false}>
-      <header class="row">
-        <h2>"Register of dishes"</h2>
-        <button class="end" on.click={@is_open = false}>"Close"</button>
-      </header>
-      <Register
-        on.pick={
-          @is_open = false
-          detour.begin(:journey(value), from: :register)
-          Window.focus("journey")
-        }
-      />
-    </dialog.Dialog>
-  }
+  <Picker picker={@list} label="Follow a dish" title="Register of dishes" kind="register">
+    <Register on.pick={@list.pick(:journey(value))}/>
+  </Picker>
 }
 
 view Register(on.pick: Size) {
