@@ -17,6 +17,7 @@
   fill: var(--paper);
 }
 
+/* src/exhibits/key_room.stet has the room that a chart leaves for this, in each size of type. */
 #exhibit figcaption {
   position: absolute;
   inset: 2.9rem 1rem auto calc(var(--column) + 3.6vw);
@@ -189,6 +190,8 @@
   }
 }
 
+/* The 560 must match full_size_key_from in src/exhibits/key_room.stet, and the 700 has to be more
+   than its widest_phone. */
 @media (max-width: max(700px, 43.75rem)), (max-height: max(560px, 35rem)) {
   #exhibit figcaption {
     top: 2.5rem;

@@ -68,6 +68,7 @@
     font-size: 0.75em;
   }
 
+  /* src/exhibits/key_room.stet leaves room for two lines of this. */
   #exhibit figcaption {
     inset: calc(var(--header) + 0.2rem) 0.5rem auto;
     justify-content: center;
@@ -78,7 +79,8 @@
     font-size: 1.2em;
   }
 
-  /* The camera keeps the dish, or the cook, to the right of this. */
+  /* The camera keeps the dish, or the cook, to the right of this. So its width must match
+     card_share and widest_card in src/story/camera.stet. */
   #journey,
   #call {
     inset: var(--header) auto 0 0;

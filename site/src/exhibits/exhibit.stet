@@ -119,7 +119,7 @@ view Chart(title: Str, note: Str, foods: List<Food> = [], children: view()) {
 }
 
 view HouseLabels() {
-  y = @sky.frame.height - if @sky.frame.is_small { 5.0 } else { 25.0 }
+  y = @sky.frame.height - if @sky.frame.layout == :small { 5.0 } else { 25.0 }
 
   // A number takes the taps on its column's stretch of the road, which is below every dish.
   (top, width) = (@sky.place(Point { x: 0.0, y: 150.0 }).y, @sky.column_width())

@@ -3,8 +3,8 @@ import ../story/camera { Frame }
 
 // The stage in a window of 1280 by 800, and in one of 390 by 800.
 const frames: List<Frame> = [
-  Frame { width: 1280.0, height: 800.0, left: 422.390625 },
-  Frame { width: 390.0, height: 448.0, left: 0.0 },
+  Frame { layout: :wide, width: 1280.0, height: 800.0, left: 422.390625 },
+  Frame { layout: :tall, width: 390.0, height: 448.0, left: 0.0 },
 ]
 
 // `flock` is in full colour, and `faded` is behind it.

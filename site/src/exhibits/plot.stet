@@ -3,6 +3,7 @@ import ../art/shapes { Point }
 import ../art/street_plan { house_middle, house_width }
 import ../rules/places { House }
 import ../story/camera { Frame }
+import ./key_room
 
 pub data Plot { frame: Frame }
 
@@ -16,25 +17,13 @@ pub fn Plot.column_width(self) -> F64 { house_width / camera.overview(@frame).pi
 pub fn Plot.is_cramped(self) -> Bool { @column_width() < 52.0 }
 
 // The heading and the key go above this.
-pub fn Plot.top(self) -> F64 { @frame.text_scale * room_for_key(@frame.at_usual_font()) }
+pub fn Plot.top(self) -> F64 {
+  @frame.text_scale * key_room.room_for_key(@frame.at_usual_font())
+}
 
 // The ribbon charts' key is short, so their dishes may fly up to here.
 pub fn Plot.below_short_key(self) -> F64 {
-  @frame.text_scale * room_for_short_key(@frame.at_usual_font())
-}
-
-// A key takes another line in a narrow sky.
-fn room_for_key(frame: Frame) -> F64 {
-  if frame.is_small { return 76.0 }
-  if frame.height >= 560.0 { return 150.0 }
-  if frame.clear_width() < 320.0 { 126.0 } else { 112.0 }
-}
-
-// On a phone it's only two lines.
-fn room_for_short_key(frame: Frame) -> F64 {
-  if frame.height >= 560.0 { return room_for_key(frame) - 18.0 }
-  is_phone = frame.left == 0.0 and not frame.is_small and 370.0 <= frame.width <= 680.0
-  if is_phone { 76.0 } else { room_for_key(frame) - 8.0 }
+  @frame.text_scale * key_room.room_for_short_key(@frame.at_usual_font())
 }
 
 pub fn Plot.base(self) -> F64 { @place(Point { x: 0.0, y: above_the_roofs }).y - 8.0 }
@@ -42,7 +31,7 @@ pub fn Plot.height(self) -> F64 { max(@base() - @top(), 40.0) }
 
 // In a small window, the line-up and the scales stand in front of the houses, to be legible.
 pub fn Plot.footing(self) -> F64 {
-  if @frame.is_small { @place(Point { x: 0.0, y: 0.0 }).y } else { @base() }
+  if @frame.layout == :small { @place(Point { x: 0.0, y: 0.0 }).y } else { @base() }
 }
 
 pub fn Plot.headroom(self) -> F64 { @height() + @footing() - @base() }

@@ -1,11 +1,11 @@
 // What the reader's browser gives the page: its room, its font, and any wish for less motion.
 import browser
-import page
-import ../story/camera { Frame }
+import page { Rect }
+import ../story/camera { Frame, Layout }
 
 const usual_font_size = 16.0
 
-pub var frame = Frame { width: 1280.0, height: 800.0, left: 440.0 }
+pub var frame = Frame { layout: :wide, width: 1280.0, height: 800.0, left: 440.0 }
 pub var prefers_stillness = false
 pub var times_font_changed = 0
 
@@ -14,25 +14,27 @@ pub fn measure() {
   stage = page.rect("#stage") else return
   report = page.rect("#report") else return
 
-  // The style sheet puts the report beside the street in a wide window, and below it in a tall one.
-  // In a small, wide one it does neither.
-  is_beside = report.width < stage.width * 0.75
+  layout = layout_of(stage, report)
   @frame = Frame {
+    layout,
     width: stage.width,
     height: stage.height,
-    left: if is_beside { report.width } else { 0.0 },
-    is_small: not is_beside and not is_tall(),
+    left: if layout == :wide { report.width } else { 0.0 },
     text_scale: text_scale(),
   }
 
   @prefers_stillness = Window.matches_media("(prefers-reduced-motion: reduce)")
 }
 
-fn is_tall() -> Bool { Window.matches_media("(orientation: portrait)") }
+// The report is a column of well under three quarters of a wide window, and all of a small one.
+fn layout_of(stage: Rect, report: Rect) -> Layout {
+  if Window.matches_media("(orientation: portrait)") { return :tall }
+  if report.width < stage.width * 0.75 { :wide } else { :small }
+}
 
 // The height at which captions are read, which is the middle of the part of the window they're in.
 pub fn eye_level() -> F64 {
-  covered = if is_tall() { @frame.height } else { 0.0 }
+  covered = if @frame.layout == :tall { @frame.height } else { 0.0 }
   (covered + F64(Window.size().1)) / 2.0
 }
 

@@ -3,10 +3,14 @@ import ../art/shapes { Point, mix }
 import ../art/street_plan { house_middle, sill_of, street_length }
 import ../rules/places { House }
 
-// The stage's size in pixels. Captions cover it as far as `left`. In a wide window that `is_small`,
-// they take turns with it instead. `text_scale` is how many times as much room the page's words
-// take as they do with the usual font.
-pub data Frame { width: F64, height: F64, left: F64, is_small: Bool = false, text_scale: F64 = 1.0 }
+// The style sheets choose where the captions go. They're beside the street in a wide window, and
+// below it in a tall one (styles/report.css). In a small, wide one they take turns with it
+// (styles/small.css).
+pub type Layout = wide | tall | small
+
+// The stage's size in pixels. Captions cover it as far as `left`. `text_scale` is how many times as
+// much room the page's words take as they do with the usual font.
+pub data Frame { layout: Layout, width: F64, height: F64, left: F64, text_scale: F64 = 1.0 }
 
 pub fn Frame.clear_width(self) -> F64 { @width - @left }
 pub fn Frame.middle(self) -> F64 { @left + @clear_width() / 2.0 }
@@ -14,7 +18,7 @@ pub fn Frame.middle(self) -> F64 { @left + @clear_width() / 2.0 }
 // The smaller frame in which the usual font would be laid out in the same way.
 pub fn Frame.at_usual_font(self) -> Frame {
   scale = @text_scale
-  Frame { width: @width / scale, height: @height / scale, left: @left / scale, is_small: @is_small }
+  Frame { layout: @layout, width: @width / scale, height: @height / scale, left: @left / scale }
 }
 
 // `x` is the part of the street that's in the middle of the clear area, and `floor` is the y at
@@ -35,9 +39,14 @@ pub fn close_up(frame: Frame, x: F64) -> Camera {
   Camera { x, floor: 255.0, pixel: fit(frame, 560.0, 780.0) }
 }
 
-// In a small window, a journey's card or a call's covers this much of the clear area.
+// In a small window, a card takes this share of the width, up to so many pixels at the usual font.
+// Both must match the width of `#journey, #call` in styles/small.css.
+const card_share = 0.6
+const widest_card = 320.0
+
+// How much of the clear area a card covers. In the other layouts it stands where the captions do.
 fn Frame.card_width(self) -> F64 {
-  if @is_small { min(@width * 0.6, 320.0 * @text_scale) } else { 0.0 }
+  if @layout == :small { min(@width * card_share, widest_card * @text_scale) } else { 0.0 }
 }
 
 fn Camera.beside_card(self, frame: Frame) -> Camera {
@@ -49,7 +58,7 @@ pub fn follow(frame: Frame, x: F64) -> Camera { close_up(frame, x).beside_card(f
 
 // Shows the house that's being called on. A small window only has room for its kitchen.
 pub fn call_at(frame: Frame, house: House) -> Camera {
-  if not frame.is_small { return close_up(frame, house_middle(house)) }
+  if frame.layout != :small { return close_up(frame, house_middle(house)) }
   at_window(Frame { ..frame, left: frame.card_width() }, sill_of(house).x).beside_card(frame)
 }
 
@@ -60,7 +69,7 @@ pub fn at_window(frame: Frame, x: F64) -> Camera {
 // Shows the whole street along the foot of the stage, which leaves the sky for a chart.
 pub fn overview(frame: Frame) -> Camera {
   pixel = fit(frame, street_length * 1.1, 3600.0)
-  room_for_labels = if frame.is_small { 16.0 } else { 44.0 }
+  room_for_labels = if frame.layout == :small { 16.0 } else { 44.0 }
   Camera { x: street_length * 0.485, floor: 230.0 + room_for_labels * pixel, pixel }
 }
 
@@ -86,7 +95,13 @@ pub fn Camera.at_pace(self, pace: F64) -> Camera {
 }
 
 test "the overview keeps the whole street clear of the captions" (width: u8, height: u8) {
-  frame = Frame { width: 700.0 + 10.0 * F64(width), height: 200.0 + 5.0 * F64(height), left: 400.0 }
+  frame = Frame {
+    layout: :wide,
+    width: 700.0 + 10.0 * F64(width),
+    height: 200.0 + 5.0 * F64(height),
+    left: 400.0,
+  }
+
   camera = overview(frame)
   expect camera.project(frame, Point { x: 0.0, y: 0.0 }).x > frame.left
   expect camera.project(frame, Point { x: street_length, y: 0.0 }).x < frame.width
