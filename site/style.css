@@ -2,8 +2,10 @@
 @import "./styles/stage.css";
 @import "./styles/report.css";
 @import "./styles/exhibits.css";
+@import "./styles/cards.css";
 @import "./styles/journey.css";
 @import "./styles/calls.css";
+@import "./styles/dialogs.css";
 @import "./styles/small.css";
 
 @palette { color: #a8352a; gray: warm }

@@ -1,4 +1,4 @@
-/* Following a dish. */
+/* Following a dish: tapping it, and the list of stops on its card. */
 
 .dish {
   cursor: pointer;
@@ -20,40 +20,6 @@
 
 .following .dish:not(.followed, :hover) {
   fill-opacity: 0.45;
-}
-
-:is(.following, .calling) #report .caption {
-  visibility: hidden;
-}
-
-#tags > button {
-  background: var(--gold);
-  font-weight: 700;
-}
-
-/* The story mustn't go on to its answer behind the register. */
-:root:has(:modal) {
-  overflow: hidden;
-  scrollbar-gutter: stable;
-}
-
-dialog.register {
-  width: min(52rem, 100vw - 1.5rem);
-  max-width: none;
-}
-
-#journey,
-#call {
-  position: fixed;
-  z-index: 2;
-  inset: 0 auto 0 1.5rem;
-  display: flex;
-  flex-direction: column;
-  width: calc(var(--column) - 1.75rem);
-  height: fit-content;
-  max-height: calc(100dvh - 1.5rem);
-  margin-block: auto;
-  outline: 0;
 }
 
 .custody {
@@ -105,16 +71,6 @@ dialog.register {
 }
 
 @media (orientation: portrait) {
-  #journey,
-  #call {
-    inset: var(--stage-height) 0 0;
-    width: auto;
-    height: auto;
-    margin: 0;
-    padding-block: 0.7rem;
-    border-radius: 0;
-  }
-
   #journey h2 {
     font-size: 1.2em;
   }

@@ -116,6 +116,11 @@
   box-shadow: -1px 2px 3px rgb(30 14 40 / 0.3);
 }
 
+#tags > button {
+  background: var(--gold);
+  font-weight: 700;
+}
+
 @media (orientation: portrait) {
   #stage {
     z-index: 2;
